@@ -1,0 +1,20 @@
+# Notes
+
+## Open questions
+- **May a rate be negative?** SPEC.md doesn't say. It's refused, since an edge could then cost less
+  than nothing, and there might be no best route.
+- **Are costs whole numbers?** They're taken to be, in a unit that the user picks, such as cents and
+  seconds. That's what lets a breakpoint be an exact fraction.
+- **What if only a rate outside the range explains a route?** The answer is that no rate does, since
+  only the range was traced.
+
+## Rules that must always hold
+1. At any rate in the range, the listed route costs exactly what a fresh shortest-path search would
+   find.
+2. A listed route is one that I can drive, from the source to my destination, and it costs what its
+   edges add up to. I'm only told that there's no route if there is none.
+3. A destination's intervals cover the whole range, in order, with no gap and no overlap.
+4. A breakpoint is an exact fraction, and the routes on both sides of it cost the same there.
+5. The rates that explain my route are all the rates in the range at which no route beats it, and no
+   others.
+6. No number is rounded or wraps around. Input that's too large is refused.
