@@ -1,0 +1,53 @@
+// Exchange rates, as exact fractions, and intervals of them.
+import ./problem { Problem }
+
+pub type Amount = Int where it >= 0
+pub type Positive = Int where it >= 1
+
+// How much money one unit of time is worth. It's kept in lowest terms, so `==` compares values.
+pub type Rate { pub readonly numerator: Amount, pub readonly denominator: Positive }
+
+Rate is Equal
+
+Rate is Shown {
+  fn text(self) -> Text {
+    if @denominator == 1 { "{@numerator}" } else { "{@numerator}/{@denominator}" }
+  }
+}
+
+// Rate(25) is 25, and Rate(25, 2) is twelve and a half.
+pub fn Rate.new(numerator: Int, denominator: Int = 1) -> Rate fails Problem {
+  if numerator < 0 or denominator < 1 { fail Problem.not_a_rate(numerator, denominator) }
+  reduced(numerator, denominator)
+}
+
+// The highest rate that there is. No breakpoint is above it, so it stands for "no upper limit".
+pub fn Rate.highest() -> Rate { Rate { numerator: Int.max_value(), denominator: 1 } }
+
+internal fn reduced(numerator: Amount, denominator: Positive) -> Rate {
+  divisor = numerator.gcd(denominator)
+  Rate { numerator: numerator / divisor, denominator: denominator / divisor }
+}
+
+pub fn Rate.is_below(self, other: Rate) -> Bool {
+  i128(@numerator) * other.denominator < i128(other.numerator) * @denominator
+}
+
+// An approximation, for display.
+pub fn Rate.to_float(self) -> F64 { F64(@numerator) / F64(@denominator) }
+
+// The rates from low to high, including both. They may be equal.
+pub data Interval { low: Rate, high: Rate } where not high.is_below(low)
+
+Interval is Shown {
+  fn text(self) -> Text { "{@low} to {@high}" }
+}
+
+pub fn Interval.new(low: Rate, high: Rate) -> Interval fails Problem {
+  if high.is_below(low) { fail Problem.backward_interval }
+  Interval { low, high }
+}
+
+pub fn Interval.has(self, rate: Rate) -> Bool {
+  not rate.is_below(@low) and not @high.is_below(rate)
+}
