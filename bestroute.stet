@@ -2,6 +2,7 @@
 
 pub module
 
+import ./src/cost
 import ./src/problem
 import ./src/rate
 
@@ -10,3 +11,5 @@ pub type Amount = rate.Amount
 pub type Positive = rate.Positive
 pub type Rate = rate.Rate
 pub type Interval = rate.Interval
+pub type Cost = cost.Cost
+pub type Fraction = cost.Fraction

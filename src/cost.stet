@@ -1,0 +1,42 @@
+// A pair of costs, and what it comes to at a rate. As the rate varies, that total is a straight
+// line.
+import ./rate as rates { Amount, Positive, Rate }
+
+// At a rate, this costs money + rate * time. The two can stand for any costs that add up on a
+// route.
+pub data Cost { money: Amount = 0, time: Amount = 0 }
+
+// An exact total, in lowest terms.
+pub type Fraction { pub readonly numerator: i128, pub readonly denominator: Positive }
+
+Fraction is Equal
+
+Fraction is Shown {
+  fn text(self) -> Text {
+    if @denominator == 1 { "{@numerator}" } else { "{@numerator}/{@denominator}" }
+  }
+}
+
+// An approximation, for display.
+pub fn Fraction.to_float(self) -> F64 { F64(@numerator) / F64(@denominator) }
+
+// Returns money + rate * time.
+pub fn Cost.at(self, rate: Rate) -> Fraction {
+  // A rate is in lowest terms, so only the time can share a factor with its denominator.
+  divisor = @time.gcd(rate.denominator)
+  Fraction { numerator: @scaled(rate) / divisor, denominator: rate.denominator / divisor }
+}
+
+pub fn Cost.is_cheaper(self, other: Cost, rate: Rate) -> Bool { @scaled(rate) < other.scaled(rate) }
+
+// The total at a rate, times the rate's denominator. It orders costs at one rate with no division.
+internal fn Cost.scaled(self, rate: Rate) -> i128 {
+  i128(@money) * rate.denominator + i128(@time) * rate.numerator
+}
+
+// The rate at which a faster route costs the same as a slower one that takes no more money.
+internal fn break_even(faster: Cost, slower: Cost) -> Rate {
+  require faster.time < slower.time, faster.money >= slower.money
+
+  rates.reduced(faster.money - slower.money, slower.time - faster.time)
+}

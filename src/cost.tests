@@ -1,0 +1,28 @@
+test "a total is an exact fraction in lowest terms" {
+  cost = Cost { money: 10, time: 3 }
+  expect "{cost.at(Rate(1, 2))}, {cost.at(Rate(1, 6))}, {cost.at(Rate(5, 3))}" == "23/2, 21/2, 15"
+  expect cost.at(Rate(1, 2)).to_float() == 11.5
+  expect "{Cost {}.at(Rate(1, 6))}" == "0"
+}
+
+test "a total is what a rate of the same size would be" (money: u8, time: u8, top: u8, bottom: u8) {
+  denominator = Int(bottom) + 1
+  total = Cost { money, time }.at(Rate(top, denominator))
+  expect "{total}" == "{Rate(Int(money) * denominator + Int(time) * top, denominator)}"
+}
+
+test "the largest cost has an exact total at the rate with the largest terms" {
+  top = Int.max_value()
+  total = Cost { money: top, time: top }.at(Rate(top, top - 1))
+  expect "{total}" == "170141183460469231685570443531610226691/9223372036854775806"
+}
+
+test "a toll road is cheaper only above the rate at which it breaks even" {
+  toll_road = Cost { money: 12, time: 20 }
+  free_road = Cost { money: 2, time: 35 }
+  rate = break_even(toll_road, free_road)
+  expect rate == Rate(2, 3) and toll_road.at(rate) == free_road.at(rate)
+  expect free_road.is_cheaper(toll_road, Rate(66, 100))
+  expect not free_road.is_cheaper(toll_road, rate) and not toll_road.is_cheaper(free_road, rate)
+  expect toll_road.is_cheaper(free_road, Rate(67, 100))
+}
