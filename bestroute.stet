@@ -3,6 +3,7 @@
 pub module
 
 import ./src/cost
+import ./src/network
 import ./src/problem
 import ./src/rate
 
@@ -13,3 +14,4 @@ pub type Rate = rate.Rate
 pub type Interval = rate.Interval
 pub type Cost = cost.Cost
 pub type Fraction = cost.Fraction
+pub type Edge = network.Edge

@@ -1,9 +1,8 @@
-// A pair of costs, and what it comes to at a rate. As the rate varies, that total is a straight
-// line.
+// A pair of costs, and its total at a rate. As the rate varies, the total is a straight line.
+import ./problem { Problem }
 import ./rate as rates { Amount, Positive, Rate }
 
-// At a rate, this costs money + rate * time. The two can stand for any costs that add up on a
-// route.
+// At a rate, this comes to money + rate * time. The two can stand for any costs that add up.
 pub data Cost { money: Amount = 0, time: Amount = 0 }
 
 // An exact total, in lowest terms.
@@ -28,6 +27,13 @@ pub fn Cost.at(self, rate: Rate) -> Fraction {
 }
 
 pub fn Cost.is_cheaper(self, other: Cost, rate: Rate) -> Bool { @scaled(rate) < other.scaled(rate) }
+
+// Adds costs that come from the user, and so may be too large.
+internal fn Cost.checked_add(self, other: Cost) -> Cost fails Problem {
+  money = @money.checked_add(other.money) else fail Problem.costs_too_large
+  time = @time.checked_add(other.time) else fail Problem.costs_too_large
+  Cost { money, time }
+}
 
 // The total at a rate, times the rate's denominator. It orders costs at one rate with no division.
 internal fn Cost.scaled(self, rate: Rate) -> i128 {
