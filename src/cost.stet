@@ -28,6 +28,15 @@ pub fn Cost.at(self, rate: Rate) -> Fraction {
 
 pub fn Cost.is_cheaper(self, other: Cost, rate: Rate) -> Bool { @scaled(rate) < other.scaled(rate) }
 
+// Of two routes that cost the same, the faster one is better, since it wins once the rate rises.
+internal fn Cost.is_better(self, other: Cost, rate: Rate) -> Bool {
+  (@scaled(rate), @time) < (other.scaled(rate), other.time)
+}
+
+internal fn Cost.add(self, other: Cost) -> Cost {
+  Cost { money: @money + other.money, time: @time + other.time }
+}
+
 // Adds costs that come from the user, and so may be too large.
 internal fn Cost.checked_add(self, other: Cost) -> Cost fails Problem {
   money = @money.checked_add(other.money) else fail Problem.costs_too_large

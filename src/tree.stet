@@ -1,0 +1,65 @@
+// A tree of best routes from the source, and the search that brings it up to date at a rate.
+import ./cost { Cost }
+import ./network { Network }
+import ./rate { Rate }
+
+internal type Tree {
+  // What each node's route costs, or none if the source doesn't reach it.
+  pub readonly costs: List<Cost?>,
+  // The last edge of each node's route.
+  pub readonly parents: List<Size?>,
+}
+
+// A node got a better route. The edges are the same if only an earlier part of the route changed.
+internal data Update { node: Size, old_edge: Size?, new_edge: Size }
+
+// An edge that would give the node at its end a better route. The least offer is taken first, so
+// a search updates each node only once. In a tie, a node keeps the edge that it has.
+type Offer { total: i128, time: Int, is_swap: Bool, edge: Size }
+
+Offer is Ordered
+
+// The best tree at a rate.
+internal fn Tree.new(network: Network, rate: Rate) -> Tree {
+  var tree = Tree {
+    costs: List.filled(network.node_count(), none),
+    parents: List.filled(network.node_count(), none),
+  }
+
+  tree.costs[network.source] = Cost {}
+  _ = tree.settle(network, network.outgoing[network.source], rate)
+  tree
+}
+
+// Makes this the best tree at a rate, given every edge that could improve it there. This is
+// Dijkstra's search, but it only visits the nodes whose routes get better.
+internal fn Tree.settle(edit self, network: Network, edges: [Size], rate: Rate) -> List<Update> {
+  var offers = Heap<Offer>(), updates = List<Update>()
+  @add_offers(network, edges, rate, edit offers)
+  while offers.pop((a, b) => a < b) is some(offer) {
+    cost = @improvement(network, offer.edge, rate) else continue
+    node = network.links[offer.edge].to
+    updates.push(Update { node, old_edge: @parents[node], new_edge: offer.edge })
+    @costs[node] = cost
+    @parents[node] = offer.edge
+    @add_offers(network, network.outgoing[node], rate, edit offers)
+  }
+
+  updates
+}
+
+fn Tree.add_offers(self, network: Network, edges: [Size], rate: Rate, edit offers: Heap<Offer>) {
+  for edge in edges {
+    cost = @improvement(network, edge, rate) else continue
+    is_swap = @parents[network.links[edge].to] != edge
+    offers.push(Offer { total: cost.scaled(rate), time: cost.time, is_swap, edge }, (a, b) => a < b)
+  }
+}
+
+// What the node at an edge's end would cost by that edge, if that's better than its route.
+fn Tree.improvement(self, network: Network, edge: Size, rate: Rate) -> Cost? {
+  link = network.links[edge]
+  cost = (try @costs[link.from]).add(link.cost)
+  if @costs[link.to] is some(current) and not cost.is_better(current, rate) { return none }
+  cost
+}
