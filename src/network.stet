@@ -6,16 +6,16 @@ import ./problem { Problem }
 pub data Edge { from: Int, to: Int, money: Int, time: Int }
 
 // An edge that has been checked.
-internal data Link { from: Size, to: Size, cost: Cost }
+pub data Link { from: Size, to: Size, cost: Cost }
 
-internal type Network {
+pub type Network {
   pub readonly source: Size,
   pub readonly links: List<Link>,
   // The numbers of the edges that leave each node.
   pub readonly outgoing: List<List<Size>>,
 }
 
-internal fn Network.new(node_count: Int, edges: [Edge], source: Int) -> Network fails Problem {
+pub fn Network.new(node_count: Int, edges: [Edge], source: Int) -> Network fails Problem {
   if not 0 <= source < node_count { fail Problem.no_such_node(source) }
 
   // No best route uses an edge twice. So if this total fits, so does every sum in a search.
@@ -36,4 +36,4 @@ internal fn Network.new(node_count: Int, edges: [Edge], source: Int) -> Network 
   Network { source, links, outgoing }
 }
 
-internal fn Network.node_count(self) -> Size { @outgoing.size }
+pub fn Network.node_count(self) -> Size { @outgoing.size }

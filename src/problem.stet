@@ -3,6 +3,7 @@
 pub type Problem =
   | not_a_rate(Int, Int)  // Holds the numerator and the denominator.
   | backward_interval
+  | rate_out_of_range
   | no_such_node(Int)
   | loose_edge(Int)     // Holds the edge's number.
   | negative_cost(Int)  // Holds the edge's number.
@@ -14,6 +15,7 @@ Problem is Shown {
       :not_a_rate(numerator, denominator) =>
         "{numerator}/{denominator} isn't a rate: it needs a numerator of 0 or more, over 1 or more"
       :backward_interval => "the interval's low rate is above its high rate"
+      :rate_out_of_range => "the rate is outside the range that was swept"
       :no_such_node(node) => "there's no node {node}"
       :loose_edge(edge) => "edge {edge} starts or ends at a node that doesn't exist"
       :negative_cost(edge) => "edge {edge} has a negative cost"

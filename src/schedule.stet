@@ -6,7 +6,7 @@ import ./rate { Rate }
 
 type Entry { rate: Rate, edge: Size }
 
-internal type Schedule {
+pub type Schedule {
   // An edge that has this rate is never due.
   end: Rate,
   // The second half has each edge's entry. From 1 up to there, slot i has the earlier of the
@@ -15,14 +15,14 @@ internal type Schedule {
 }
 
 // A schedule in which no edge is due.
-internal fn Schedule.new(edge_count: Size, end: Rate) -> Schedule {
+pub fn Schedule.new(edge_count: Size, end: Rate) -> Schedule {
   // Slot 1 has to exist even if there are no edges.
   Schedule { end, slots: List.filled(2 * max(edge_count, 1), Entry { rate: end, edge: 0 }) }
 }
 
-internal fn Schedule.rate_of(self, edge: Size) -> Rate { @slots[@slots.size / 2 + edge].rate }
+pub fn Schedule.rate_of(self, edge: Size) -> Rate { @slots[@slots.size / 2 + edge].rate }
 
-internal fn Schedule.set(edit self, edge: Size, rate: Rate) {
+pub fn Schedule.set(edit self, edge: Size, rate: Rate) {
   var slot = @slots.size / 2 + edge
   @slots[slot] = Entry { rate, edge }
   while slot > 1 {
@@ -34,12 +34,12 @@ internal fn Schedule.set(edit self, edge: Size, rate: Rate) {
 }
 
 // The lowest rate at which an edge is due.
-internal fn Schedule.next_rate(self) -> Rate? {
+pub fn Schedule.next_rate(self) -> Rate? {
   if @slots[1].rate.is_below(@end) { @slots[1].rate } else { none }
 }
 
 // Returns the edges that are due at or below a rate, and makes them never due.
-internal fn Schedule.take_due(edit self, rate: Rate) -> List<Size> {
+pub fn Schedule.take_due(edit self, rate: Rate) -> List<Size> {
   var edges = List<Size>()
   while @next_rate() is some(next) and not rate.is_below(next) {
     edge = @slots[1].edge

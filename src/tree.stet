@@ -1,9 +1,9 @@
 // A tree of best routes from the source, and the search that brings it up to date at a rate.
-import ./cost { Cost }
+import ./cost { Cost, break_even }
 import ./network { Network }
 import ./rate { Rate }
 
-internal type Tree {
+pub type Tree {
   // What each node's route costs, or none if the source doesn't reach it.
   pub readonly costs: List<Cost?>,
   // The last edge of each node's route.
@@ -11,7 +11,7 @@ internal type Tree {
 }
 
 // A node got a better route. The edges are the same if only an earlier part of the route changed.
-internal data Update { node: Size, old_edge: Size?, new_edge: Size }
+pub data Update { node: Size, old_edge: Size?, new_edge: Size }
 
 // An edge that would give the node at its end a better route. The least offer is taken first, so
 // a search updates each node only once. In a tie, a node keeps the edge that it has.
@@ -20,7 +20,7 @@ type Offer { total: i128, time: Int, is_swap: Bool, edge: Size }
 Offer is Ordered
 
 // The best tree at a rate.
-internal fn Tree.new(network: Network, rate: Rate) -> Tree {
+pub fn Tree.new(network: Network, rate: Rate) -> Tree {
   var tree = Tree {
     costs: List.filled(network.node_count(), none),
     parents: List.filled(network.node_count(), none),
@@ -33,7 +33,7 @@ internal fn Tree.new(network: Network, rate: Rate) -> Tree {
 
 // Makes this the best tree at a rate, given every edge that could improve it there. This is
 // Dijkstra's search, but it only visits the nodes whose routes get better.
-internal fn Tree.settle(edit self, network: Network, edges: [Size], rate: Rate) -> List<Update> {
+pub fn Tree.settle(edit self, network: Network, edges: [Size], rate: Rate) -> List<Update> {
   var offers = Heap<Offer>(), updates = List<Update>()
   @add_offers(network, edges, rate, edit offers)
   while offers.pop((a, b) => a < b) is some(offer) {
@@ -46,6 +46,15 @@ internal fn Tree.settle(edit self, network: Network, edges: [Size], rate: Rate) 
   }
 
   updates
+}
+
+// The rate at which an edge takes over from the route to its end, if that's below a limit. This
+// has to be the best tree at some rate that isn't above the limit.
+pub fn Tree.takeover(self, network: Network, edge: Size, limit: Rate) -> Rate? {
+  link = network.links[edge]
+  cost = (try @costs[link.from]).add(link.cost)
+  current = @costs[link.to] else panic("a best tree has every node that the source reaches")
+  if cost.is_cheaper(current, limit) { break_even(cost, current) } else { none }
 }
 
 fn Tree.add_offers(self, network: Network, edges: [Size], rate: Rate, edit offers: Heap<Offer>) {

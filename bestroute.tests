@@ -1,0 +1,46 @@
+// From 0 to 1 there's a lane, a road and a highway, which break even at 1/2 and at 2. Node 2 is
+// just beyond 1, and has a direct toll road that wins above 7/2. Nothing leads to node 3.
+const roads: List<Edge> = [
+  Edge { from: 0, to: 1, money: 0, time: 9 },
+  Edge { from: 0, to: 1, money: 2, time: 5 },
+  Edge { from: 0, to: 1, money: 8, time: 2 },
+  Edge { from: 1, to: 2, money: 1, time: 1 },
+  Edge { from: 0, to: 2, money: 16, time: 1 },
+  Edge { from: 3, to: 0, money: 0, time: 0 },
+]
+
+fn sweep_roads(low: Rate, high: Rate) -> Atlas { sweep(4, roads, source: 0, Interval(low, high)) }
+
+test "edges are swapped in one at a time as the rate rises" {
+  atlas = sweep_roads(Rate(0), Rate(10))
+  expect atlas.breakpoints() == [Rate(1, 2), Rate(2), Rate(7, 2)]
+  expect atlas.swaps() == [
+    Swap { rate: Rate(1, 2), node: 1, old_edge: 0, new_edge: 1 },
+    Swap { rate: Rate(2), node: 1, old_edge: 1, new_edge: 2 },
+    Swap { rate: Rate(7, 2), node: 2, old_edge: 3, new_edge: 4 },
+  ]
+}
+
+test "a breakpoint has the tree that comes after it" {
+  atlas = sweep_roads(Rate(0), Rate(10))
+  expect atlas.tree_at(each(Rate(0), Rate(49, 100))) == [none, 0, 3, none]
+  expect atlas.tree_at(Rate(1, 2)) == [none, 1, 3, none]
+  expect atlas.tree_at(each(Rate(7, 2), Rate(10))) == [none, 2, 4, none]
+}
+
+test "a tie at either end of the range isn't a breakpoint" {
+  atlas = sweep_roads(Rate(1, 2), Rate(2))
+  expect atlas.swaps().is_empty() and atlas.breakpoints().is_empty()
+  expect atlas.tree_at(each(Rate(1, 2), Rate(2))) == [none, 1, 3, none]
+}
+
+test "a rate outside the range is refused" {
+  atlas = sweep_roads(Rate(1), Rate(2))
+  expect atlas.tree_at(each(Rate(99, 100), Rate(201, 100))) fails :rate_out_of_range
+}
+
+test "an edge that only ties with the winners at a breakpoint is never swapped in" {
+  middling = Edge { from: 0, to: 1, money: 1, time: 7 }
+  atlas = sweep(4, roads + [middling], source: 0, Interval(Rate(0), Rate(1)))
+  expect atlas.swaps() == [Swap { rate: Rate(1, 2), node: 1, old_edge: 0, new_edge: 1 }]
+}

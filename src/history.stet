@@ -1,0 +1,52 @@
+// Every tree that a sweep passed through. The breakpoints divide the range into stages, which are
+// numbered from 0 and have one tree each. Only the differences between the trees are stored.
+import ./rate { Interval, Rate }
+import ./tree { Update }
+
+// At this rate, the route to a node stops arriving by one edge, and starts arriving by another.
+pub data Swap { rate: Rate, node: Int, old_edge: Int, new_edge: Int }
+
+// From this stage on, a node's route arrives by this edge.
+type Arrival { stage: Size, edge: Size }
+
+pub type History {
+  pub readonly range: Interval,
+  pub readonly breakpoints: List<Rate> = [],
+  pub readonly swaps: List<Swap> = [],
+  // For each node, in order of stage. The source has none, and nor does a node that isn't reached.
+  arrivals: List<List<Arrival>>,
+}
+
+// A history with one stage, given the last edge of each node's route.
+pub fn History.new(range: Interval, parents: [Size?]) -> History {
+  var arrivals = List.filled(parents.size, List<Arrival>())
+  for node, parent in parents {
+    if parent is some(edge) { arrivals[node].push(Arrival { stage: 0, edge }) }
+  }
+
+  History { range, arrivals }
+}
+
+// Starts a new stage at a rate, unless nothing changed there.
+pub fn History.record(edit self, rate: Rate, updates: [Update]) {
+  if updates.is_empty() { return }
+  @breakpoints.push(rate)
+  for update in updates {
+    old_edge = update.old_edge else panic("the same nodes are reached at every rate")
+    if old_edge == update.new_edge { continue }
+    @swaps.push(Swap { rate, node: update.node, old_edge, new_edge: update.new_edge })
+    @arrivals[update.node].push(Arrival { stage: @breakpoints.size, edge: update.new_edge })
+  }
+}
+
+// The stage that has a rate. A breakpoint counts as part of the stage that it starts.
+pub fn History.stage_at(self, rate: Rate) -> Size {
+  @breakpoints.partition_point(breakpoint => not rate.is_below(breakpoint))
+}
+
+// The last edge of a node's route in a stage.
+pub fn History.parent(self, node: Size, stage: Size) -> Size? {
+  arrivals = @arrivals[node]
+  past = arrivals.partition_point(arrival => arrival.stage <= stage)
+  if past == 0 { none } else { arrivals[past - 1].edge }
+}
