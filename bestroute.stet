@@ -22,6 +22,12 @@ pub type Fraction = cost.Fraction
 pub type Edge = network.Edge
 pub type Swap = history.Swap
 
+// The numbers of a route's edges, from the source on, and their total cost.
+pub data Route { edges: List<Int>, cost: Cost }
+
+// A route, and the rates at which it wins.
+pub data Winner { rates: Interval, route: Route }
+
 // The best routes from one source, at every rate in a range.
 pub type Atlas { network: Network, history: History }
 
@@ -30,6 +36,28 @@ pub type Atlas { network: Network, history: History }
 pub fn sweep(node_count: Int, edges: [Edge], source: Int, range: Interval) -> Atlas fails Problem {
   checked = Network(node_count, edges, source)
   Atlas { history: sweeping.run(checked, range), network: checked }
+}
+
+// The winning routes to a destination, from the low end of the range to the high end. Each interval
+// starts where the one before it ends, and its route takes more money and less time. The list is
+// empty if the destination can't be reached.
+pub fn Atlas.routes_to(self, destination: Int) -> List<Winner> fails Problem {
+  node = @network.checked_node(destination)
+  var winners = List<Winner>(), stage: Size = 0
+  while stage <= @history.last_stage() {
+    (route, last_stage) = @route_in(node, stage) else break
+    winners.push(Winner { rates: @history.span(stage, last_stage), route })
+    stage = last_stage + 1
+  }
+
+  winners
+}
+
+// The best route to a destination at one rate, or none if it can't be reached. At a breakpoint,
+// it's the faster of the two routes that meet there.
+pub fn Atlas.route_at(self, destination: Int, rate: Rate) -> Route? fails Problem {
+  (route, _) = try @route_in(@network.checked_node(destination), @stage_at(rate))
+  route
 }
 
 // The range that was swept.
@@ -47,10 +75,27 @@ pub fn Atlas.swaps(self) -> [Swap] { @history.swaps }
 // for a node that can't be reached.
 pub fn Atlas.tree_at(self, rate: Rate) -> List<Int?> fails Problem {
   stage = @stage_at(rate)
-  List.filled_by(@network.node_count(), node => @history.parent(node, stage))
+  List.filled_by(@network.node_count(), node => @history.parent(node, stage)?.edge)
 }
 
 fn Atlas.stage_at(self, rate: Rate) -> Size fails Problem {
   if not @range().has(rate) { fail :rate_out_of_range }
   @history.stage_at(rate)
+}
+
+// Follows a stage's tree back from a node. Also returns the last stage that has the same route.
+fn Atlas.route_in(self, destination: Size, stage: Size) -> (Route, Size)? {
+  var edges = List<Int>(), cost = Cost {}
+  var node = destination, last_stage = @history.last_stage()
+  while node != @network.source {
+    parent = try @history.parent(node, stage)
+    link = @network.links[parent.edge]
+    edges.push(parent.edge)
+    cost = cost.add(link.cost)
+    last_stage = min(last_stage, parent.last_stage)
+    node = link.from
+  }
+
+  edges.reverse()
+  (Route { edges, cost }, last_stage)
 }

@@ -44,3 +44,39 @@ test "an edge that only ties with the winners at a breakpoint is never swapped i
   atlas = sweep(4, roads + [middling], source: 0, Interval(Rate(0), Rate(1)))
   expect atlas.swaps() == [Swap { rate: Rate(1, 2), node: 1, old_edge: 0, new_edge: 1 }]
 }
+
+fn listing(atlas: Atlas, destination: Int) -> List<Text> {
+  atlas.routes_to(destination).map(winner => "{winner.rates}: {winner.route.edges}")
+}
+
+test "a destination's intervals end only where its own route changes" {
+  atlas = sweep_roads(Rate(0), Rate(10))
+  expect listing(atlas, 1) == ["0 to 1/2: [0]", "1/2 to 2: [1]", "2 to 10: [2]"]
+  expect listing(atlas, 2)
+    == ["0 to 1/2: [0, 3]", "1/2 to 2: [1, 3]", "2 to 7/2: [2, 3]", "7/2 to 10: [4]"]
+}
+
+test "the source has one empty route, and a node that can't be reached has none" {
+  atlas = sweep_roads(Rate(0), Rate(10))
+  expect listing(atlas, 0) == ["0 to 10: []"]
+  expect atlas.route_at(0, Rate(1)) == Route { edges: [], cost: Cost {} }
+  expect atlas.routes_to(3).is_empty() and atlas.route_at(3, Rate(1)) is none
+}
+
+test "a range may be a single rate" {
+  expect listing(sweep_roads(Rate(2), Rate(2)), 2) == ["2 to 2: [2, 3]"]
+}
+
+test "a route can be looked up by its rate" {
+  atlas = sweep_roads(Rate(0), Rate(10))
+  expect atlas.route_at(2, Rate(1)) == Route { edges: [1, 3], cost: Cost { money: 3, time: 6 } }
+  expect atlas.route_at(2, Rate(2))?.edges == [2, 3]
+  expect atlas.route_at(2, Rate(11)) fails :rate_out_of_range
+}
+
+test "a destination has to be a node" {
+  atlas = sweep_roads(Rate(0), Rate(10))
+  node = each(-1, 4)
+  expect atlas.routes_to(node) fails :no_such_node(_)
+  expect atlas.route_at(node, Rate(1)) fails :no_such_node(_)
+}

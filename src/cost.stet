@@ -33,7 +33,8 @@ internal fn Cost.is_better(self, other: Cost, rate: Rate) -> Bool {
   (@scaled(rate), @time) < (other.scaled(rate), other.time)
 }
 
-internal fn Cost.add(self, other: Cost) -> Cost {
+// The cost of one route followed by another. Each sum has to fit in an Int.
+pub fn Cost.add(self, other: Cost) -> Cost {
   Cost { money: @money + other.money, time: @time + other.time }
 }
 

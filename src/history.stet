@@ -9,6 +9,9 @@ pub data Swap { rate: Rate, node: Int, old_edge: Int, new_edge: Int }
 // From this stage on, a node's route arrives by this edge.
 type Arrival { stage: Size, edge: Size }
 
+// The last edge of a node's route in some stage, and how long it stays so.
+pub data Parent { edge: Size, last_stage: Size }
+
 pub type History {
   pub readonly range: Interval,
   pub readonly breakpoints: List<Rate> = [],
@@ -44,9 +47,21 @@ pub fn History.stage_at(self, rate: Rate) -> Size {
   @breakpoints.partition_point(breakpoint => not rate.is_below(breakpoint))
 }
 
-// The last edge of a node's route in a stage.
-pub fn History.parent(self, node: Size, stage: Size) -> Size? {
+pub fn History.last_stage(self) -> Size { @breakpoints.size }
+
+// The rates from the start of one stage to the end of another.
+pub fn History.span(self, first: Size, last: Size) -> Interval {
+  Interval {
+    low: if first == 0 { @range.low } else { @breakpoints[first - 1] },
+    high: if last == @last_stage() { @range.high } else { @breakpoints[last] },
+  }
+}
+
+// Returns none for the source, and for a node that isn't reached.
+pub fn History.parent(self, node: Size, stage: Size) -> Parent? {
   arrivals = @arrivals[node]
   past = arrivals.partition_point(arrival => arrival.stage <= stage)
-  if past == 0 { none } else { arrivals[past - 1].edge }
+  if past == 0 { return none }
+  last_stage = if past < arrivals.size { arrivals[past].stage - 1 } else { @last_stage() }
+  Parent { edge: arrivals[past - 1].edge, last_stage }
 }

@@ -37,3 +37,8 @@ pub fn Network.new(node_count: Int, edges: [Edge], source: Int) -> Network fails
 }
 
 pub fn Network.node_count(self) -> Size { @outgoing.size }
+
+pub fn Network.checked_node(self, node: Int) -> Size fails Problem {
+  if not 0 <= node < @node_count() { fail Problem.no_such_node(node) }
+  node
+}
