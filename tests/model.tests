@@ -1,5 +1,6 @@
 // Slow, plain answers to compare the package with, and graphs to ask about. It's written from
 // SPEC.md, and calls none of the package's code.
+import random
 import ../src/network { Edge }
 
 // With so few nodes and costs, most graphs have ties, loops, parallel edges and free cycles.
@@ -12,6 +13,31 @@ pub type SmallGraph = List<SmallEdge> where it.size <= 16
 
 pub fn edges_of(graph: SmallGraph) -> List<Edge> {
   graph.map(edge => Edge { from: edge.from, to: edge.to, money: edge.money, time: edge.time })
+}
+
+// A graph whose costs are below a limit. An edge that takes more money tends to take less time, so
+// there are many breakpoints.
+pub fn random_edges(seed: u64, node_count: Int, edge_count: Int, limit: Int) -> List<Edge> {
+  var rng = random.new(seed), edges = List<Edge>()
+  for _ in 0..edge_count {
+    money = rng.below(limit)
+    time = (limit - 1 - money) / (1 + rng.below(3))
+    edges.push(Edge { from: rng.below(node_count), to: rng.below(node_count), money, time })
+  }
+
+  edges
+}
+
+// Drives along a route, and returns the whole trip as one edge, or none if the edges don't join up.
+pub fn drive(edges: [Edge], source: Int, route: [Int]) -> Edge? {
+  var trip = Edge { from: source, to: source, money: 0, time: 0 }
+  for number in route {
+    edge = try edges.get(number)
+    if edge.from != trip.to { return none }
+    trip = Edge { ..trip, to: edge.to, money: trip.money + edge.money, time: trip.time + edge.time }
+  }
+
+  trip
 }
 
 // An edge's cost at the rate top/bottom, times bottom.

@@ -1,0 +1,150 @@
+// Tests the rules in NOTES.md through the public interface, against the plain model.
+import bestroute { Atlas, Edge, Interval, Rate, Route }
+import ./model { SmallGraph, SmallNode }
+
+data Question { node_count: Int, edges: List<Edge>, source: Int, range: Interval }
+
+type Quarters = Int where 0 <= it <= 20
+
+fn small_question(graph: SmallGraph, source: SmallNode, a: Quarters, b: Quarters) -> Question {
+  range = Interval(Rate(min(a, b), 4), Rate(max(a, b), 4))
+  Question { node_count: model.small_node_count, edges: model.edges_of(graph), source, range }
+}
+
+fn random_question(seed: u64, cost_limit: Int) -> Question {
+  edges = model.random_edges(seed, node_count: 14, edge_count: 60, limit: cost_limit)
+  Question { node_count: 14, edges, source: 0, range: Interval(Rate(0), Rate.highest()) }
+}
+
+fn Question.sweep(self) -> Atlas { bestroute.sweep(@node_count, @edges, @source, @range) }
+
+fn Question.search(self, rate: Rate) -> List<i128?> {
+  model.search(@node_count, @edges, @source, rate.numerator, rate.denominator)
+}
+
+// Drives a listed route, and returns what it came to, in the same terms as a search.
+fn Question.weigh(self, route: Route, destination: Int, rate: Rate) -> i128 {
+  trip = model.drive(@edges, @source, route.edges) else panic("the route's edges don't join up")
+  expect trip.to == destination and trip.money == route.cost.money and trip.time == route.cost.time
+  model.weight(trip, rate.numerator, rate.denominator)
+}
+
+fn check_winners(question: Question, atlas: Atlas, node: Int) {
+  winners = atlas.routes_to(node)
+  expect winners.is_empty() == (question.search(question.range.low)[node] is none)
+  if winners.is_empty() { return }
+  expect winners[0].rates.low == question.range.low
+  expect winners[winners.size - 1].rates.high == question.range.high
+  for at, winner in winners {
+    expect winner.rates.low != winner.rates.high or question.range.low == question.range.high
+    expect atlas.route_at(node, winner.rates.low) == winner.route
+
+    // Costs are straight lines, so a route that's best at both ends is best all the way between.
+    for rate in [winner.rates.low, winner.rates.high] {
+      expect question.weigh(winner.route, node, rate) == question.search(rate)[node]
+    }
+
+    before = winners.get(at - 1) else continue
+    expect before.rates.high == winner.rates.low
+    expect before.route.cost.at(winner.rates.low) == winner.route.cost.at(winner.rates.low)
+    expect before.route.cost.time > winner.route.cost.time
+    expect before.route.cost.money < winner.route.cost.money
+  }
+}
+
+// Expects that each node's edges lead back to the source, by a route that no search can beat.
+fn check_tree(question: Question, tree: [Int?], rate: Rate) {
+  for node, least in question.search(rate) {
+    var route = List<Int>(), at = node
+    while tree[at] is some(edge) {
+      expect route.size < question.node_count
+      route.insert(0, edge)
+      at = question.edges[edge].from
+    }
+
+    expect (at == question.source) == (least is not none)
+    trip = model.drive(question.edges, at, route) else panic("the tree's edges don't join up")
+    expect trip.to == node
+    expect least is none or least == model.weight(trip, rate.numerator, rate.denominator)
+  }
+}
+
+fn check_swaps(question: Question, atlas: Atlas) {
+  var tree = atlas.tree_at(question.range.low), rates = List<Rate>()
+  check_tree(question, tree, question.range.low)
+  for at, swap in atlas.swaps() {
+    expect tree[swap.node] == swap.old_edge and swap.new_edge != swap.old_edge
+    expect not atlas.swaps()[..at].any(other => other.rate == swap.rate and other.node == swap.node)
+    tree[swap.node] = swap.new_edge
+    check_tree(question, tree, swap.rate)
+    if atlas.swaps().get(at + 1)?.rate == swap.rate { continue }
+    expect tree == atlas.tree_at(swap.rate)
+    rates.push(swap.rate)
+  }
+
+  expect tree == atlas.tree_at(question.range.high)
+  expect rates == atlas.breakpoints()
+}
+
+// Expects that the breakpoints are the rates at which some destination's route changes.
+fn check_breakpoints(question: Question, atlas: Atlas) {
+  var changes = List<Rate>()
+  for node in 0..question.node_count {
+    for at, winner in atlas.routes_to(node) {
+      if at > 0 { changes.push_unique(winner.rates.low) }
+    }
+  }
+
+  changes.sort_with((a, b) => a.is_below(b))
+  expect changes == atlas.breakpoints()
+}
+
+fn check_atlas(question: Question) {
+  atlas = question.sweep()
+  for node in 0..question.node_count { check_winners(question, atlas, node) }
+  check_swaps(question, atlas)
+  check_breakpoints(question, atlas)
+}
+
+test "small graphs keep the rules" (
+  graph: SmallGraph,
+  source: SmallNode,
+  a: Quarters,
+  b: Quarters,
+) {
+  check_atlas(small_question(graph, source, a, b))
+}
+
+test "larger graphs keep the rules, with many ties or few" (seed: u64) {
+  check_atlas(random_question(seed, cost_limit: each(3, 6, 1000)))
+}
+
+test "graphs with the largest costs keep the rules" (seed: u64) {
+  check_atlas(random_question(seed, cost_limit: Int.max_value() / 60))
+}
+
+test "the route at any rate costs what a fresh search finds" (seed: u64, top: u16, bottom: u16) {
+  question = random_question(seed, cost_limit: 20)
+  atlas = question.sweep()
+  rate = Rate(top, Int(bottom) + 1)
+  for node, least in question.search(rate) {
+    expect atlas.route_at(node, rate).map(route => question.weigh(route, node, rate)) == least
+  }
+}
+
+test "a graph may have no edges" {
+  check_atlas(Question { node_count: 2, edges: [], source: 1, range: Interval(Rate(0), Rate(1)) })
+}
+
+test "one route may have all the money there is, and another all the time" {
+  top = Int.max_value()
+  edges = [
+    Edge { from: 0, to: 1, money: top, time: 0 },
+    Edge { from: 0, to: 1, money: 0, time: top - 1 },
+    Edge { from: 1, to: 0, money: 0, time: 1 },
+  ]
+
+  question = Question { node_count: 2, edges, source: 0, range: Interval(Rate(0), Rate.highest()) }
+  check_atlas(question)
+  expect question.sweep().breakpoints() == [Rate(top, top - 1)]
+}
