@@ -46,7 +46,8 @@ pub fn Atlas.routes_to(self, destination: Int) -> List<Winner> fails Problem {
   var winners = List<Winner>(), stage: Size = 0
   while stage <= @history.last_stage() {
     (route, last_stage) = @route_in(node, stage) else break
-    winners.push(Winner { rates: @history.span(stage, last_stage), route })
+    interval = Interval { low: @history.start_of(stage), high: @history.start_of(last_stage + 1) }
+    winners.push(Winner { rates: interval, route })
     stage = last_stage + 1
   }
 
@@ -58,6 +59,20 @@ pub fn Atlas.routes_to(self, destination: Int) -> List<Winner> fails Problem {
 pub fn Atlas.route_at(self, destination: Int, rate: Rate) -> Route? fails Problem {
   (route, _) = try @route_in(@network.checked_node(destination), @stage_at(rate))
   route
+}
+
+// The rates in the range at which a chosen route is as cheap as any to where it ends, or none if
+// there are no such rates. The route is the numbers of its edges, from the source on. It needn't be
+// one that `routes_to` lists, since a tie explains it too.
+pub fn Atlas.explain(self, chosen: [Int]) -> Interval? fails Problem {
+  (destination, cost) = @network.follow(chosen)
+
+  // Winners get faster as the rate rises. The chosen route gains on those that are slower, and
+  // falls behind those that are faster. So it's closest between the two, and wins there or nowhere.
+  low = @first_rate_within(destination, cost.time)
+  high = @first_rate_within(destination, cost.time - 1)
+  if @cost_in(destination, @history.stage_at(low)).is_cheaper(cost, low) { return none }
+  Interval { low, high }
 }
 
 // The range that was swept.
@@ -81,6 +96,22 @@ pub fn Atlas.tree_at(self, rate: Rate) -> List<Int?> fails Problem {
 fn Atlas.stage_at(self, rate: Rate) -> Size fails Problem {
   if not @range().has(rate) { fail :rate_out_of_range }
   @history.stage_at(rate)
+}
+
+// The lowest rate whose winner takes at most this much time, or else the end of the range.
+fn Atlas.first_rate_within(self, destination: Size, time: Int) -> Rate {
+  var first: Size = 0, end = @history.last_stage() + 1
+  while first < end {
+    middle = (first + end) / 2
+    if @cost_in(destination, middle).time <= time { end = middle } else { first = middle + 1 }
+  }
+
+  @history.start_of(first)
+}
+
+fn Atlas.cost_in(self, destination: Size, stage: Size) -> Cost {
+  (route, _) = @route_in(destination, stage) else panic("the destination can be reached")
+  route.cost
 }
 
 // Follows a stage's tree back from a node. Also returns the last stage that has the same route.

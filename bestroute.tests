@@ -80,3 +80,46 @@ test "a destination has to be a node" {
   expect atlas.routes_to(node) fails :no_such_node(_)
   expect atlas.route_at(node, Rate(1)) fails :no_such_node(_)
 }
+
+test "a winning route is explained by its interval" {
+  atlas = sweep_roads(Rate(0), Rate(10))
+  expect atlas.explain([1, 3]) == Interval(Rate(1, 2), Rate(2))
+  expect atlas.explain([4]) == Interval(Rate(7, 2), Rate(10))
+  expect atlas.explain([]) == atlas.range()
+}
+
+test "a route that isn't listed is explained where it ties" {
+  twin = roads[1]
+  middling = Edge { from: 0, to: 1, money: 1, time: 7 }
+  atlas = sweep(4, roads + [twin, middling], source: 0, Interval(Rate(0), Rate(10)))
+  expect atlas.explain([6, 3]) == Interval(Rate(1, 2), Rate(2))
+  expect atlas.explain([7, 3]) == Interval(Rate(1, 2), Rate(1, 2))
+}
+
+test "no rate explains a compromise that never wins, though nothing beats it on both costs" {
+  compromise = Edge { from: 0, to: 1, money: 6, time: 4 }
+  atlas = sweep(4, roads + [compromise], source: 0, Interval(Rate(0), Rate.highest()))
+  expect atlas.explain([6]) is none
+}
+
+test "only rates in the range explain a route" {
+  atlas = sweep_roads(Rate(1, 2), Rate(2))
+  expect atlas.explain([0]) == Interval(Rate(1, 2), Rate(1, 2))
+  expect atlas.explain([2]) == Interval(Rate(2), Rate(2))
+  expect atlas.explain([4]) is none
+}
+
+test "a chosen route has to start at the source, and join up" {
+  atlas = sweep_roads(Rate(0), Rate(10))
+  expect atlas.explain([3]) fails :broken_route(0)
+  expect atlas.explain([0, 4]) fails :broken_route(1)
+  expect atlas.explain([0, 6]) fails :no_such_edge(6)
+  expect atlas.explain([-1]) fails :no_such_edge(-1)
+}
+
+test "a chosen route that circles until its cost overflows is refused" {
+  circle = Edge { from: 0, to: 0, money: 0, time: Int.max_value() }
+  atlas = sweep(1, [circle], source: 0, Interval(Rate(0), Rate(1)))
+  expect atlas.explain([0]) == Interval(Rate(0), Rate(0))
+  expect atlas.explain([0, 0]) fails :costs_too_large
+}

@@ -49,12 +49,9 @@ pub fn History.stage_at(self, rate: Rate) -> Size {
 
 pub fn History.last_stage(self) -> Size { @breakpoints.size }
 
-// The rates from the start of one stage to the end of another.
-pub fn History.span(self, first: Size, last: Size) -> Interval {
-  Interval {
-    low: if first == 0 { @range.low } else { @breakpoints[first - 1] },
-    high: if last == @last_stage() { @range.high } else { @breakpoints[last] },
-  }
+// The rate at which a stage starts. Past the last stage, it's the end of the range.
+pub fn History.start_of(self, stage: Size) -> Rate {
+  if stage == 0 { @range.low } else { @breakpoints.get(stage - 1) else @range.high }
 }
 
 // Returns none for the source, and for a node that isn't reached.

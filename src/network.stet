@@ -42,3 +42,16 @@ pub fn Network.checked_node(self, node: Int) -> Size fails Problem {
   if not 0 <= node < @node_count() { fail Problem.no_such_node(node) }
   node
 }
+
+// Checks a route that the user gave, and returns where it ends and what it costs.
+pub fn Network.follow(self, edges: [Int]) -> (Size, Cost) fails Problem {
+  var node = @source, cost = Cost {}
+  for step, edge in edges {
+    link = @links.get(edge) else fail Problem.no_such_edge(edge)
+    if link.from != node { fail Problem.broken_route(step) }
+    node = link.to
+    cost = cost.checked_add(link.cost)
+  }
+
+  (node, cost)
+}

@@ -1,12 +1,17 @@
 // The reasons for which the package refuses its input.
 
 pub type Problem =
-  | not_a_rate(Int, Int)  // Holds the numerator and the denominator.
+  // Holds the numerator and the denominator.
+  | not_a_rate(Int, Int)
   | backward_interval
   | rate_out_of_range
   | no_such_node(Int)
-  | loose_edge(Int)     // Holds the edge's number.
-  | negative_cost(Int)  // Holds the edge's number.
+  // These three hold an edge's number.
+  | no_such_edge(Int)
+  | loose_edge(Int)
+  | negative_cost(Int)
+  // Holds a position in the route.
+  | broken_route(Int)
   | costs_too_large
 
 Problem is Shown {
@@ -17,8 +22,10 @@ Problem is Shown {
       :backward_interval => "the interval's low rate is above its high rate"
       :rate_out_of_range => "the rate is outside the range that was swept"
       :no_such_node(node) => "there's no node {node}"
+      :no_such_edge(edge) => "there's no edge {edge}"
       :loose_edge(edge) => "edge {edge} starts or ends at a node that doesn't exist"
       :negative_cost(edge) => "edge {edge} has a negative cost"
+      :broken_route(step) => "step {step} of the route doesn't start where the route has got to"
       :costs_too_large => "the edges' money or their time adds up to more than 2^63 - 1"
     }
   }

@@ -40,6 +40,18 @@ pub fn drive(edges: [Edge], source: Int, route: [Int]) -> Edge? {
   trip
 }
 
+// Every route from the source that has at most this many edges, including those with cycles.
+pub fn all_routes(edges: [Edge], source: Int, most_edges: Int) -> List<List<Int>> {
+  var routes: List<List<Int>> = [[]]
+  if most_edges == 0 { return routes }
+  for number, edge in edges {
+    if edge.from != source { continue }
+    for rest in all_routes(edges, edge.to, most_edges - 1) { routes.push([number] + rest) }
+  }
+
+  routes
+}
+
 // An edge's cost at the rate top/bottom, times bottom.
 pub fn weight(edge: Edge, top: Int, bottom: Int) -> i128 {
   i128(edge.money) * bottom + i128(edge.time) * top

@@ -148,3 +148,39 @@ test "one route may have all the money there is, and another all the time" {
   check_atlas(question)
   expect question.sweep().breakpoints() == [Rate(top, top - 1)]
 }
+
+// Tries each rate at which a winner changes, and one between each two of those.
+fn check_explanations(question: Question, most_edges: Int) {
+  atlas = question.sweep()
+  ends = [question.range.low] + atlas.breakpoints() + [question.range.high]
+  var rates = copy ends
+  for at in 1..ends.size {
+    (a, b) = (ends[at - 1], ends[at])
+    rates.push(Rate(a.numerator + b.numerator, a.denominator + b.denominator))
+  }
+
+  searches = rates.map(rate => question.search(rate))
+  for chosen in model.all_routes(question.edges, question.source, most_edges) {
+    trip = model.drive(question.edges, question.source, chosen) else panic("it's a route")
+    explanation = atlas.explain(chosen)
+    if explanation is some(found) { expect ends.has(found.low) and ends.has(found.high) }
+    for at, rate in rates {
+      is_best = searches[at][trip.to] == model.weight(trip, rate.numerator, rate.denominator)
+      expect is_best == (explanation is some(interval) and interval.has(rate))
+    }
+  }
+}
+
+test "a route is explained by just the rates at which it's best" (
+  graph: SmallGraph,
+  source: SmallNode,
+  a: Quarters,
+  b: Quarters,
+) {
+  check_explanations(small_question(graph, source, a, b), most_edges: 3)
+}
+
+test "routes in larger graphs are explained too" (seed: u64) {
+  question = random_question(seed, cost_limit: each(4, 1000))
+  check_explanations(Question { ..question, range: Interval(Rate(0), Rate(50)) }, most_edges: 3)
+}
