@@ -6,6 +6,7 @@
 //
 // When a node gets a faster route, the edges that leave it break even sooner, so they're scheduled
 // again. Those that enter it break even later, which is found out when they come due.
+import ./cost { break_even }
 import ./history { History }
 import ./network { Network }
 import ./rate { Interval }
@@ -34,8 +35,9 @@ pub fn run(network: Network, range: Interval) -> History {
 // Brings forward each of the edges that would otherwise be looked at too late.
 fn reschedule(edit schedule: Schedule, tree: Tree, network: Network, edges: [Size]) {
   for edge in edges {
-    if tree.takeover(network, edge, schedule.rate_of(edge)) is some(rate) {
-      schedule.set(edge, rate)
+    (faster, current) = tree.shortcut(network, edge) else continue
+    if faster.is_cheaper(current, schedule.rate_of(edge)) {
+      schedule.set(edge, break_even(faster, current))
     }
   }
 }

@@ -1,5 +1,5 @@
 // A tree of best routes from the source, and the search that brings it up to date at a rate.
-import ./cost { Cost, break_even }
+import ./cost { Cost }
 import ./network { Network }
 import ./rate { Rate }
 
@@ -48,13 +48,13 @@ pub fn Tree.settle(edit self, network: Network, edges: [Size], rate: Rate) -> Li
   updates
 }
 
-// The rate at which an edge takes over from the route to its end, if that's below a limit. This
-// has to be the best tree at some rate that isn't above the limit.
-pub fn Tree.takeover(self, network: Network, edge: Size, limit: Rate) -> Rate? {
+// If an edge offers a faster route to the node at its end, returns what that costs, and what the
+// node's route costs now.
+pub fn Tree.shortcut(self, network: Network, edge: Size) -> (Cost, Cost)? {
   link = network.links[edge]
-  cost = (try @costs[link.from]).add(link.cost)
+  offered = (try @costs[link.from]).add(link.cost)
   current = @costs[link.to] else panic("a best tree has every node that the source reaches")
-  if cost.is_cheaper(current, limit) { break_even(cost, current) } else { none }
+  if offered.time < current.time { (offered, current) } else { none }
 }
 
 fn Tree.add_offers(self, network: Network, edges: [Size], rate: Rate, edit offers: Heap<Offer>) {
