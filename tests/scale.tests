@@ -1,0 +1,44 @@
+// Shapes on which a careless sweep takes quadratic time, at sizes where that would time out.
+import bestroute { Edge, Interval, Rate }
+
+const size = 50_000
+
+fn every_rate() -> Interval { Interval(Rate(0), Rate.highest()) }
+
+test "a long road whose every stretch has the same toll changes all at once" {
+  var edges = List<Edge>()
+  for node in 0..size {
+    edges.push(Edge { from: node, to: node + 1, money: 0, time: 3 })
+    edges.push(Edge { from: node, to: node + 1, money: 5, time: 1 })
+  }
+
+  atlas = bestroute.sweep(size + 1, edges, source: 0, every_rate())
+  expect atlas.breakpoints() == [Rate(5, 2)] and atlas.swaps().size == size
+  winners = atlas.routes_to(size)
+  expect winners.map(winner => winner.route.cost.time) == [3 * size, size]
+  expect atlas.explain(winners[1].route.edges) == Interval(Rate(5, 2), Rate.highest())
+}
+
+test "each of many parallel edges can win in turn" {
+  edges = List.filled_by(size, n => Edge { from: 0, to: 1, money: n * n, time: size - n })
+  atlas = bestroute.sweep(2, edges, source: 0, every_rate())
+  winners = atlas.routes_to(1)
+  expect winners.size == size
+  for n in 1..size - 1 {
+    expect winners[n].rates == Interval(Rate(2 * n - 1), Rate(2 * n + 1))
+    expect winners[n].route.edges == [n] and atlas.explain([n]) == winners[n].rates
+  }
+}
+
+test "a swap at one spoke of a hub leaves the others alone" {
+  var edges = List<Edge>()
+  for node in 1..=size {
+    edges.push(Edge { from: 0, to: node, money: 0, time: 1 })
+    edges.push(Edge { from: 0, to: node, money: node, time: 0 })
+    edges.push(Edge { from: node, to: 0, money: 0, time: 0 })
+  }
+
+  atlas = bestroute.sweep(size + 1, edges, source: 0, every_rate())
+  expect atlas.breakpoints() == List.filled_by(size, n => Rate(n + 1))
+  expect atlas.routes_to(size).map(winner => winner.rates.low) == [Rate(0), Rate(size)]
+}
