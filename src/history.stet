@@ -1,7 +1,7 @@
 // Every tree that a sweep passed through. The breakpoints divide the range into stages, which are
 // numbered from 0 and have one tree each. Only the differences between the trees are stored.
 import ./rate { Interval, Rate }
-import ./tree { Update }
+import ./tree { Tree }
 
 // At this rate, the route to a node stops arriving by one edge, and starts arriving by another.
 pub data Swap { rate: Rate, node: Int, old_edge: Int, new_edge: Int }
@@ -20,25 +20,27 @@ pub type History {
   arrivals: List<List<Arrival>>,
 }
 
-// A history with one stage, given the last edge of each node's route.
-pub fn History.new(range: Interval, parents: [Size?]) -> History {
-  var arrivals = List.filled(parents.size, List<Arrival>())
-  for node, parent in parents {
+// A history with one stage.
+pub fn History.new(range: Interval, tree: Tree) -> History {
+  var arrivals = List.filled(tree.parents.size, List<Arrival>())
+  for node, parent in tree.parents {
     if parent is some(edge) { arrivals[node].push(Arrival { stage: 0, edge }) }
   }
 
   History { range, arrivals }
 }
 
-// Starts a new stage at a rate, unless nothing changed there.
-pub fn History.record(edit self, rate: Rate, updates: [Update]) {
-  if updates.is_empty() { return }
+// Starts a new stage, given its tree and every node whose route differs from the stage before.
+pub fn History.add_stage(edit self, rate: Rate, tree: Tree, improved: [Size]) {
   @breakpoints.push(rate)
-  for update in updates {
-    old_edge = update.old_edge else panic("the same nodes are reached at every rate")
-    if old_edge == update.new_edge { continue }
-    @swaps.push(Swap { rate, node: update.node, old_edge, new_edge: update.new_edge })
-    @arrivals[update.node].push(Arrival { stage: @breakpoints.size, edge: update.new_edge })
+  for node in improved {
+    old_edge = @arrivals[node].last()?.edge else panic("the same nodes are reached at every rate")
+    new_edge = tree.parents[node] else panic("an improved node has a route")
+
+    // The edge is the same if only an earlier part of the route changed.
+    if old_edge == new_edge { continue }
+    @swaps.push(Swap { rate, node, old_edge, new_edge })
+    @arrivals[node].push(Arrival { stage: @breakpoints.size, edge: new_edge })
   }
 }
 

@@ -15,17 +15,17 @@ import ./tree { Tree }
 
 pub fn run(network: Network, range: Interval) -> History {
   var tree = Tree(network, range.low)
-  var history = History(range, tree.parents)
+  var history = History(range, tree)
   var schedule = Schedule(network.links.size, range.high)
   for edges in network.outgoing { reschedule(edit schedule, tree, network, edges) }
 
   while schedule.next_rate() is some(rate) {
     due = schedule.take_due(rate)
-    updates = tree.settle(network, due, rate)
-    history.record(rate, updates)
+    improved = tree.settle(network, due, rate)
+    if not improved.is_empty() { history.add_stage(rate, tree, improved) }
     reschedule(edit schedule, tree, network, due)
-    for update in updates {
-      reschedule(edit schedule, tree, network, network.outgoing[update.node])
+    for node in improved {
+      reschedule(edit schedule, tree, network, network.outgoing[node])
     }
   }
 

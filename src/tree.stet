@@ -10,9 +10,6 @@ pub type Tree {
   pub readonly parents: List<Size?>,
 }
 
-// A node got a better route. The edges are the same if only an earlier part of the route changed.
-pub data Update { node: Size, old_edge: Size?, new_edge: Size }
-
 // An edge that would give the node at its end a better route. The least offer is taken first, so
 // a search updates each node only once. In a tie, a node keeps the edge that it has.
 type Offer { total: i128, time: Int, is_swap: Bool, edge: Size }
@@ -32,20 +29,20 @@ pub fn Tree.new(network: Network, rate: Rate) -> Tree {
 }
 
 // Makes this the best tree at a rate, given every edge that could improve it there. This is
-// Dijkstra's search, but it only visits the nodes whose routes get better.
-pub fn Tree.settle(edit self, network: Network, edges: [Size], rate: Rate) -> List<Update> {
-  var offers = Heap<Offer>(), updates = List<Update>()
+// Dijkstra's search, but it only visits the nodes whose routes get better, and it returns those.
+pub fn Tree.settle(edit self, network: Network, edges: [Size], rate: Rate) -> List<Size> {
+  var offers = Heap<Offer>(), improved = List<Size>()
   @add_offers(network, edges, rate, edit offers)
   while offers.pop((a, b) => a < b) is some(offer) {
     cost = @improvement(network, offer.edge, rate) else continue
     node = network.links[offer.edge].to
-    updates.push(Update { node, old_edge: @parents[node], new_edge: offer.edge })
+    improved.push(node)
     @costs[node] = cost
     @parents[node] = offer.edge
     @add_offers(network, network.outgoing[node], rate, edit offers)
   }
 
-  updates
+  improved
 }
 
 // If an edge offers a faster route to the node at its end, returns what that costs, and what the

@@ -25,9 +25,8 @@ test "the faster route wins a tie" {
 test "an improvement reaches the nodes beyond it" {
   network = two_roads()
   var tree = Tree(network, Rate(1))
-  expect tree.settle(network, [1], Rate(2))
-    == [Update { node: 1, old_edge: 0, new_edge: 1 }, Update { node: 2, old_edge: 2, new_edge: 2 }]
-
+  expect tree.settle(network, [1], Rate(2)) == [1, 2]
+  expect tree.parents == [none, 1, 2, none]
   expect tree.costs[2] == Cost { money: 7, time: 3 }
 }
 
