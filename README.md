@@ -1,3 +1,55 @@
 # bestroute
 
-Traces how the shortest-path tree changes as the exchange rate between two edge costs varies.
+Whether a toll road is worth taking depends on what an hour is worth. This Stet package finds the
+best route to every destination at every such exchange rate, with the exact rates at which the
+winner changes.
+
+Each edge has two costs, called `money` and `time`, though they can stand for anything that adds up.
+At a rate, the edge costs `money + rate * time`. The package finds the best tree at the low end of
+your range, and swaps in one edge at a time as the rate rises.
+
+Add it to your project with `stet add DIR local/bestroute`, where DIR is this folder.
+
+```stet
+import local/bestroute { Edge, Interval, Rate }
+
+fn main() {
+  edges = [
+    Edge { from: 0, to: 1, money: 2, time: 35 },  // Edge 0 is the free road.
+    Edge { from: 0, to: 1, money: 7, time: 15 },  // Edge 1 is the toll road.
+    Edge { from: 1, to: 2, money: 1, time: 20 },
+  ]
+
+  atlas = bestroute.sweep(node_count: 3, edges, source: 0, range: Interval(Rate(0), Rate(2)))
+  for winner in atlas.routes_to(2) { Console.print("{winner.rates}: edges {winner.route.edges}") }
+  if atlas.explain([1, 2]) is some(rates) { Console.print("The toll pays at {rates}") }
+}
+```
+```text
+0 to 1/4: edges [0, 2]
+1/4 to 2: edges [1, 2]
+The toll pays at 1/4 to 2
+```
+
+demo/main.stet is a longer example, with named towns and hourly rates. Build it with
+`stet build demo/main.stet -o tmp/demo`.
+
+## The calls
+
+| Call | What it returns |
+|-|-|
+| `sweep(node_count, edges, source, range)` | An `Atlas` of the best routes from the source |
+| `atlas.routes_to(destination)` | The winning routes in order, each with its interval. It's empty if there's no route |
+| `atlas.route_at(destination, rate)` | The winner at one rate, or none if there's no route |
+| `atlas.explain(edges)` | The interval of rates at which that route is as cheap as any, or none |
+| `atlas.tree_at(rate)` | The last edge of each node's best route |
+| `atlas.swaps()`, `atlas.breakpoints()` | Each change to the tree, and the rates of those changes |
+| `route.cost.at(rate)` | The route's total, as an exact fraction |
+| `Rate(25, 2)`, `Rate.highest()` | The rate 25/2, and a rate that no breakpoint is above |
+
+- Nodes are numbered from 0, and an edge's number is its index in your list. Edges are one-way.
+  Loops, parallel edges and costs of 0 are fine.
+- Costs are whole numbers, so pick a small enough unit. All the edges' money has to add up to at
+  most 2^63 - 1, and so does their time.
+- An interval includes both of its ends, so neighbors share their breakpoint.
+- Bad input fails with a `Problem` that says what's wrong.
