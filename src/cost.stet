@@ -1,4 +1,5 @@
 // A pair of costs, and its total at a rate. As the rate varies, the total is a straight line.
+import ./line { Line }
 import ./problem { Problem }
 import ./rate as rates { Amount, Positive, Rate }
 
@@ -21,15 +22,23 @@ pub fn Fraction.to_float(self) -> F64 { F64(@numerator) / F64(@denominator) }
 
 // Returns money + rate * time.
 pub fn Cost.at(self, rate: Rate) -> Fraction {
+  claim result.numerator * rate.denominator == @line().at(rate) * result.denominator
+
   // A rate is in lowest terms, so only the time can share a factor with its denominator.
   divisor = @time.gcd(rate.denominator)
   Fraction { numerator: @scaled(rate) / divisor, denominator: rate.denominator / divisor }
 }
 
-pub fn Cost.is_cheaper(self, other: Cost, rate: Rate) -> Bool { @scaled(rate) < other.scaled(rate) }
+pub fn Cost.is_cheaper(self, other: Cost, rate: Rate) -> Bool {
+  claim result == (@line().at(rate) < other.line().at(rate))
+
+  @scaled(rate) < other.scaled(rate)
+}
 
 // Of two routes that cost the same, the faster one is better, since it wins once the rate rises.
 internal fn Cost.is_better(self, other: Cost, rate: Rate) -> Bool {
+  claim result == @line().beats(other.line(), rate)
+
   (@scaled(rate), @time) < (other.scaled(rate), other.time)
 }
 
@@ -47,6 +56,8 @@ internal fn Cost.checked_add(self, other: Cost) -> Cost fails Problem {
 
 // The total at a rate, times the rate's denominator. It orders costs at one rate with no division.
 internal fn Cost.scaled(self, rate: Rate) -> i128 {
+  claim result == @line().at(rate)
+
   i128(@money) * rate.denominator + i128(@time) * rate.numerator
 }
 
@@ -54,5 +65,9 @@ internal fn Cost.scaled(self, rate: Rate) -> i128 {
 internal fn break_even(faster: Cost, slower: Cost) -> Rate {
   require faster.time < slower.time, faster.money >= slower.money
 
+  claim faster.line().at(result) == slower.line().at(result)
+
   rates.reduced(faster.money - slower.money, slower.time - faster.time)
 }
+
+internal spec fn Cost.line(self) -> Line { Line { money: @money, time: @time } }

@@ -17,6 +17,11 @@ Rate is Shown {
 
 // Rate(25) is 25, and Rate(25, 2) is twelve and a half.
 pub fn Rate.new(numerator: Int, denominator: Int = 1) -> Rate fails Problem {
+  claim fails == (numerator < 0 or denominator < 1)
+  claim if succeeds {
+    result.numerator * denominator == numerator * result.denominator
+  }
+
   if numerator < 0 or denominator < 1 { fail Problem.not_a_rate(numerator, denominator) }
   reduced(numerator, denominator)
 }
@@ -25,11 +30,15 @@ pub fn Rate.new(numerator: Int, denominator: Int = 1) -> Rate fails Problem {
 pub fn Rate.highest() -> Rate { Rate { numerator: Int.max_value(), denominator: 1 } }
 
 internal fn reduced(numerator: Amount, denominator: Positive) -> Rate {
+  claim result.numerator * denominator == numerator * result.denominator
+
   divisor = numerator.gcd(denominator)
   Rate { numerator: numerator / divisor, denominator: denominator / divisor }
 }
 
 pub fn Rate.is_below(self, other: Rate) -> Bool {
+  claim result == not other.is_at_most(self)
+
   i128(@numerator) * other.denominator < i128(other.numerator) * @denominator
 }
 
@@ -49,5 +58,20 @@ pub fn Interval.new(low: Rate, high: Rate) -> Interval fails Problem {
 }
 
 pub fn Interval.has(self, rate: Rate) -> Bool {
+  claim result == rate.is_between(@low, @high)
+
   not rate.is_below(@low) and not @high.is_below(rate)
+}
+
+// The order of rates, for claims.
+pub spec fn Rate.is_at_most(self, other: Rate) -> Bool {
+  @numerator * other.denominator <= other.numerator * @denominator
+}
+
+pub spec fn Rate.is_between(self, low: Rate, high: Rate) -> Bool {
+  low.is_at_most(self) and @is_at_most(high)
+}
+
+pub proof fn order_is_transitive(a: Rate, b: Rate, c: Rate) {
+  claim if a.is_at_most(b) and b.is_at_most(c) { a.is_at_most(c) }
 }

@@ -1,0 +1,41 @@
+// What claims and proofs need to know about a cost as the rate varies. None of this is compiled.
+import ./rate { Rate }
+
+// Like a Cost, but with no limit on its size.
+pub spec data Line { money: Int, time: Int }
+
+// money + rate * time, multiplied by the rate's denominator.
+pub spec fn Line.at(self, rate: Rate) -> Int { @money * rate.denominator + @time * rate.numerator }
+
+pub spec fn Line.plus(self, other: Line) -> Line {
+  Line { money: @money + other.money, time: @time + other.time }
+}
+
+// It's cheaper at the rate, or else as cheap and faster.
+pub spec fn Line.beats(self, other: Line, rate: Rate) -> Bool {
+  @at(rate) < other.at(rate) or (@at(rate) == other.at(rate) and @time < other.time)
+}
+
+// As the rate rises, the faster of two lines never loses ground.
+pub proof fn faster_gains(a: Line, b: Line, low: Rate, high: Rate) {
+  require low.is_at_most(high)
+
+  claim if a.time <= b.time and a.at(low) <= b.at(low) { a.at(high) <= b.at(high) }
+  claim if a.time <= b.time and a.at(low) < b.at(low) { a.at(high) < b.at(high) }
+  claim if a.time < b.time and a.at(low) <= b.at(low) and not high.is_at_most(low) {
+    a.at(high) < b.at(high)
+  }
+
+  prove (b.at(high) - a.at(high)) * low.denominator - (b.at(low) - a.at(low)) * high.denominator
+    == (b.time - a.time) * (high.numerator * low.denominator - low.numerator * high.denominator)
+}
+
+// A line that's as cheap as another at two rates is as cheap at every rate between them.
+pub proof fn cheap_between(a: Line, b: Line, low: Rate, rate: Rate, high: Rate) {
+  require rate.is_between(low, high), a.at(low) <= b.at(low), a.at(high) <= b.at(high)
+
+  claim a.at(rate) <= b.at(rate)
+
+  faster_gains(a, b, low, rate)
+  faster_gains(b, a, rate, high)
+}
