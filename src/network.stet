@@ -1,6 +1,10 @@
 // The user's graph, once it has been checked.
+part proofs/network
+
 import ./cost { Cost }
+import ./line { Line }
 import ./problem { Problem }
+import ./rate { Rate }
 
 // A one-way edge. Nodes are numbered from 0, and an edge's number is its index in the user's list.
 pub data Edge { from: Int, to: Int, money: Int, time: Int }
@@ -14,14 +18,29 @@ pub type Network {
   // The numbers of the edges that leave each node.
   pub readonly outgoing: List<List<Size>>,
 }
+  claim @source < @outgoing.size
+  claim every link in @links { link.from < @outgoing.size and link.to < @outgoing.size }
+  claim every edge, link in @links { @outgoing[link.from].has(edge) }
 
 pub fn Network.new(node_count: Int, edges: [Edge], source: Int) -> Network fails Problem {
+  claim if succeeds { result.is_graph(node_count, edges, source) }
+
+  // Nothing else is refused.
+  claim succeeds == is_valid_graph(node_count, edges, source)
+
   if not 0 <= source < node_count { fail Problem.no_such_node(source) }
 
   // No best route uses an edge twice. So if this total fits, so does every sum in a search.
   var total = Cost {}
   var links = List<Link>(), outgoing = List.filled(node_count, List<Size>())
   for number, edge in edges {
+    invariant links.size == number and outgoing.size == node_count
+    invariant every at, link in links { link.is_edge(edges[at]) }
+    invariant every link in links { link.from < node_count and link.to < node_count }
+    invariant every at, link in links { outgoing[link.from].has(at) }
+    invariant total.money == edges[..number].sum(each => each.money)
+    invariant total.time == edges[..number].sum(each => each.time)
+
     if not (0 <= edge.from < node_count and 0 <= edge.to < node_count) {
       fail Problem.loose_edge(number)
     }
@@ -45,8 +64,24 @@ pub fn Network.checked_node(self, node: Int) -> Size fails Problem {
 
 // Checks a route that the user gave, and returns where it ends and what it costs.
 pub fn Network.follow(self, edges: [Int]) -> (Size, Cost) fails Problem {
+  claim if succeeds { @is_route(edges, result.0) and @is_cost(edges, result.1) }
+
+  // A route is only refused if its cost is too large.
+  claim every node in 0..@node_count() {
+    if @is_route(edges, node) and @has_small_cost(edges) { succeeds }
+  }
+
   var node = @source, cost = Cost {}
   for step, edge in edges {
+    invariant @is_route(edges[..step], node) and @is_cost(edges[..step], cost)
+
+    prove every end in 0..@node_count() {
+      if @is_route(edges, end) { @links.get(edge)?.from == node }
+    } by {
+      route_so_far(self, edges, end, step)
+    }
+
+    prove if @has_small_cost(edges) { @has_small_cost(edges[..step + 1]) }
     link = @links.get(edge) else fail Problem.no_such_edge(edge)
     if link.from != node { fail Problem.broken_route(step) }
     node = link.to
@@ -54,4 +89,61 @@ pub fn Network.follow(self, edges: [Int]) -> (Size, Cost) fails Problem {
   }
 
   (node, cost)
+}
+
+// The terms in which the package's claims are written.
+
+// Whether the user's input is within the package's limits.
+pub spec fn is_valid_graph(node_count: Int, edges: [Edge], source: Int) -> Bool {
+  0 <= source < node_count
+    and edges.all(edge => 0 <= edge.from < node_count and 0 <= edge.to < node_count)
+    and edges.all(edge => edge.money >= 0 and edge.time >= 0)
+    and edges.sum(edge => edge.money) <= Int.max_value()
+    and edges.sum(edge => edge.time) <= Int.max_value()
+}
+
+// Whether this is the graph that the user gave.
+pub spec fn Network.is_graph(self, node_count: Int, edges: [Edge], source: Int) -> Bool {
+  @outgoing.size == node_count
+    and @source == source
+    and @links.size == edges.size
+    and every number, link in @links { link.is_edge(edges[number]) }
+}
+
+spec fn Link.is_edge(self, edge: Edge) -> Bool {
+  @from == edge.from and @to == edge.to and @cost.money == edge.money and @cost.time == edge.time
+}
+
+// Whether the edges exist, and join up into a way from one node to another. It may have cycles.
+pub spec fn Network.leads(self, from: Int, edges: [Int], to: Int) -> Bool {
+  last = edges.last() else return from == to
+  link = @links.get(last) else return false
+  link.to == to and @leads(from, edges[..edges.size - 1], link.from)
+}
+
+pub spec fn Network.is_route(self, edges: [Int], to: Int) -> Bool { @leads(@source, edges, to) }
+
+pub spec fn Network.reaches(self, node: Int) -> Bool {
+  any edges: List<Int> { @is_route(edges, node) }
+}
+
+// What the edges' costs add up to.
+pub spec fn Network.line(self, edges: [Int]) -> Line {
+  Line {
+    money: edges.sum(edge => if 0 <= edge < @links.size { @links[edge].cost.money } else { 0 }),
+    time: edges.sum(edge => if 0 <= edge < @links.size { @links[edge].cost.time } else { 0 }),
+  }
+}
+
+pub spec fn Network.is_cost(self, edges: [Int], cost: Cost) -> Bool { @line(edges) == cost.line() }
+
+pub spec fn Network.has_small_cost(self, edges: [Int]) -> Bool {
+  @line(edges).money <= Int.max_value() and @line(edges).time <= Int.max_value()
+}
+
+// Whether no route to a node costs less at a rate than these edges do.
+pub spec fn Network.is_best(self, edges: [Int], to: Int, rate: Rate) -> Bool {
+  every rival: List<Int> {
+    if @is_route(rival, to) { @line(edges).at(rate) <= @line(rival).at(rate) }
+  }
 }
