@@ -5,7 +5,13 @@ import ./rate { Rate }
 pub spec data Line { money: Int, time: Int }
 
 // money + rate * time, multiplied by the rate's denominator.
-pub spec fn Line.at(self, rate: Rate) -> Int { @money * rate.denominator + @time * rate.numerator }
+pub spec fn Line.at(self, rate: Rate) -> Int {
+  opaque
+
+  claim if @money >= 0 and @time >= 0 { result >= 0 }
+
+  @money * rate.denominator + @time * rate.numerator
+}
 
 pub spec fn Line.plus(self, other: Line) -> Line {
   Line { money: @money + other.money, time: @time + other.time }
@@ -14,6 +20,11 @@ pub spec fn Line.plus(self, other: Line) -> Line {
 // It's cheaper at the rate, or else as cheap and faster.
 pub spec fn Line.beats(self, other: Line, rate: Rate) -> Bool {
   @at(rate) < other.at(rate) or (@at(rate) == other.at(rate) and @time < other.time)
+}
+
+pub proof fn totals_add(a: Line, b: Line, rate: Rate) {
+  about a.plus(b).at(rate)
+  claim a.plus(b).at(rate) == a.at(rate) + b.at(rate)
 }
 
 // As the rate rises, the faster of two lines never loses ground.

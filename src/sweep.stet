@@ -6,10 +6,14 @@
 //
 // When a node gets a faster route, the edges that leave it break even sooner, so they're scheduled
 // again. Those that enter it break even later, which is found out when they come due.
+
+part proofs/sweep
+
 import ./cost { break_even }
 import ./history { History }
-import ./network { Network }
-import ./rate { Interval }
+import ./line { faster_gains }
+import ./network { Link, Network }
+import ./rate { Interval, Rate, order_is_transitive }
 import ./schedule { Schedule }
 import ./tree { Tree }
 
@@ -17,14 +21,44 @@ pub fn run(network: Network, range: Interval) -> History {
   var tree = Tree(network, range.low)
   var history = History(range, tree)
   var schedule = Schedule(network.links.size, range.high)
-  for edges in network.outgoing { reschedule(edit schedule, tree, network, edges) }
+  spec var now = range.low
+  for node, edges in network.outgoing {
+    invariant is_ahead(schedule, network, now, range.high)
+    invariant every edge, link in network.links {
+      link.from >= node or is_in_time(tree, link, schedule.due(edge))
+    }
+
+    reschedule(edit schedule, tree, network, edges)
+  }
 
   while schedule.next_rate() is some(rate) {
+    invariant tree.adds_up(network) and tree.is_settled(network, now)
+    invariant is_ahead(schedule, network, now, range.high)
+      and misses_nothing(schedule, tree, network)
+
+    proof best_until_due(tree, network, schedule, now, rate)
+    spec tree_before = tree
+    spec schedule_before = schedule
     due = schedule.take_due(rate)
     improved = tree.settle(network, due, rate)
     if not improved.is_empty() { history.add_stage(rate, tree, improved) }
+    spec now = rate
+    prove is_ahead(schedule, network, now, range.high)
+    prove every edge, link in network.links {
+      if not due.has(edge) and not improved.has(link.from) {
+        is_in_time(tree, link, schedule.due(edge))
+      }
+    } by {
+      stays_in_time(tree_before, tree, link, rate, schedule_before.due(edge))
+    }
+
     reschedule(edit schedule, tree, network, due)
-    for node in improved {
+    for at, node in improved {
+      invariant is_ahead(schedule, network, now, range.high)
+      invariant every edge, link in network.links {
+        improved[at..].has(link.from) or is_in_time(tree, link, schedule.due(edge))
+      }
+
       reschedule(edit schedule, tree, network, network.outgoing[node])
     }
   }
@@ -34,10 +68,34 @@ pub fn run(network: Network, range: Interval) -> History {
 
 // Brings forward each of the edges that would otherwise be looked at too late.
 fn reschedule(edit schedule: Schedule, tree: Tree, network: Network, edges: [Size]) {
-  for edge in edges {
+  proved require schedule.size() >= network.links.size
+
+  claim every edge, link in network.links {
+    if edges.has(edge) or is_in_time(tree, link, (old schedule).due(edge)) {
+      is_in_time(tree, link, schedule.due(edge))
+    }
+  }
+
+  claim stays_ahead(old schedule, schedule, tree, network)
+
+  for at, edge in edges {
+    invariant stays_ahead(old schedule, schedule, tree, network)
+    invariant every each, link in network.links {
+      if edges[..at].has(each) or is_in_time(tree, link, (old schedule).due(each)) {
+        is_in_time(tree, link, schedule.due(each))
+      }
+    }
+
     (faster, current) = tree.shortcut(network, edge) else continue
     if faster.is_cheaper(current, schedule.rate_of(edge)) {
-      schedule.set(edge, break_even(faster, current))
+      rate = break_even(faster, current)
+      prove every now: Rate {
+        if tree.is_settled(network, now) { now.is_at_most(rate) }
+      } by {
+        if rate.is_at_most(now) { faster_gains(faster.line(), current.line(), rate, now) }
+      }
+
+      schedule.set(edge, rate)
     }
   }
 }

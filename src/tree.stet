@@ -1,6 +1,9 @@
 // A tree of best routes from the source, and the search that brings it up to date at a rate.
+part proofs/tree
+
 import ./cost { Cost }
-import ./network { Network }
+import ./line { Line }
+import ./network { Link, Network }
 import ./rate { Rate }
 
 pub type Tree {
@@ -18,6 +21,8 @@ Offer is Ordered
 
 // The best tree at a rate.
 pub fn Tree.new(network: Network, rate: Rate) -> Tree {
+  claim result.adds_up(network) and result.is_settled(network, rate)
+
   var tree = Tree {
     costs: List.filled(network.node_count(), none),
     parents: List.filled(network.node_count(), none),
@@ -31,14 +36,34 @@ pub fn Tree.new(network: Network, rate: Rate) -> Tree {
 // Makes this the best tree at a rate, given every edge that could improve it there. This is
 // Dijkstra's search, but it only visits the nodes whose routes get better, and it returns those.
 pub fn Tree.settle(edit self, network: Network, edges: [Size], rate: Rate) -> List<Size> {
+  proved require @adds_up(network)
+  proved require every edge, link in network.links {
+    if @is_improved_by(link, rate) { edges.has(edge) }
+  }
+
+  claim @adds_up(network) and @is_settled(network, rate)
+  claim @differs_only_at(old self, result)
+  claim if (old self).is_best(network, rate) { @is_only_faster(old self, rate) }
+
   var offers = Heap<Offer>(), improved = List<Size>()
   @add_offers(network, edges, rate, edit offers)
   while offers.pop((a, b) => a < b) is some(offer) {
+    invariant @is_catching_up(network, rate)
+    invariant every edge, link in network.links {
+      if @is_improved_by(link, rate) { has_offer(offers, edge) }
+    }
+
+    invariant @differs_only_at(old self, improved)
+    invariant if (old self).is_best(network, rate) { @is_only_faster(old self, rate) }
+
     cost = @improvement(network, offer.edge, rate) else continue
     node = network.links[offer.edge].to
     improved.push(node)
+    spec before = self
     @costs[node] = cost
     @parents[node] = offer.edge
+    proof keeps_catching_up(before, self, network, offer.edge, rate)
+    proof keeps_only_faster(old self, before, self, network, offer.edge, rate)
     @add_offers(network, network.outgoing[node], rate, edit offers)
   }
 
@@ -48,6 +73,13 @@ pub fn Tree.settle(edit self, network: Network, edges: [Size], rate: Rate) -> Li
 // If an edge offers a faster route to the node at its end, returns what that costs, and what the
 // node's route costs now.
 pub fn Tree.shortcut(self, network: Network, edge: Size) -> (Cost, Cost)? {
+  spec edge_link = network.links[edge]
+
+  claim (result is not none) == @is_shortcut(edge_link)
+  claim if result is some((faster, slower)) {
+    faster.line() == @line_by(edge_link) and slower.line() == @line(edge_link.to)
+  }
+
   link = network.links[edge]
   offered = (try @costs[link.from]).add(link.cost)
   current = @costs[link.to] else panic("a best tree has every node that the source reaches")
@@ -55,7 +87,19 @@ pub fn Tree.shortcut(self, network: Network, edge: Size) -> (Cost, Cost)? {
 }
 
 fn Tree.add_offers(self, network: Network, edges: [Size], rate: Rate, edit offers: Heap<Offer>) {
-  for edge in edges {
+  claim every edge, link in network.links {
+    if has_offer(old offers, edge) or (edges.has(edge) and @is_improved_by(link, rate)) {
+      has_offer(offers, edge)
+    }
+  }
+
+  for at, edge in edges {
+    invariant every each, link in network.links {
+      if has_offer(old offers, each) or (edges[..at].has(each) and @is_improved_by(link, rate)) {
+        has_offer(offers, each)
+      }
+    }
+
     cost = @improvement(network, edge, rate) else continue
     is_swap = @parents[network.links[edge].to] != edge
     offers.push(Offer { total: cost.scaled(rate), time: cost.time, is_swap, edge }, (a, b) => a < b)
@@ -64,8 +108,85 @@ fn Tree.add_offers(self, network: Network, edges: [Size], rate: Rate, edit offer
 
 // What the node at an edge's end would cost by that edge, if that's better than its route.
 fn Tree.improvement(self, network: Network, edge: Size, rate: Rate) -> Cost? {
+  claim (result is not none) == @is_improved_by(network.links[edge], rate)
+  claim if result is some(found) { found.line() == @line_by(network.links[edge]) }
+
   link = network.links[edge]
   cost = (try @costs[link.from]).add(link.cost)
   if @costs[link.to] is some(current) and not cost.is_better(current, rate) { return none }
   cost
+}
+
+// The terms in which the claims above are written.
+
+pub spec fn Tree.has(self, node: Int) -> Bool {
+  0 <= node < @costs.size and @costs[node] is not none
+}
+
+pub spec fn Tree.line(self, node: Int) -> Line {
+  if 0 <= node < @costs.size and @costs[node] is some(cost) { cost.line() } else { Cost {}.line() }
+}
+
+// The cost of going to an edge's start in the tree, and then along that edge.
+pub spec fn Tree.line_by(self, link: Link) -> Line { @line(link.from).plus(link.cost.line()) }
+
+pub spec fn Tree.is_improved_by(self, link: Link, rate: Rate) -> Bool {
+  @has(link.from) and (not @has(link.to) or @line_by(link).beats(@line(link.to), rate))
+}
+
+pub spec fn Tree.is_undercut_by(self, link: Link, rate: Rate) -> Bool {
+  @has(link.from) and (not @has(link.to) or @line_by(link).at(rate) < @line(link.to).at(rate))
+}
+
+pub spec fn Tree.is_shortcut(self, link: Link) -> Bool {
+  @has(link.from) and @line_by(link).time < @line(link.to).time
+}
+
+// No edge offers a cheaper route.
+pub spec fn Tree.is_best(self, network: Network, rate: Rate) -> Bool {
+  every link in network.links { not @is_undercut_by(link, rate) }
+}
+
+// No edge offers a cheaper route, or one that's as cheap and faster.
+pub spec fn Tree.is_settled(self, network: Network, rate: Rate) -> Bool {
+  every link in network.links { not @is_improved_by(link, rate) }
+}
+
+// The source costs nothing, and each other node that has a cost is joined to one that has too.
+pub spec fn Tree.is_joined(self, network: Network) -> Bool {
+  @costs.size == network.outgoing.size
+    and @parents.size == @costs.size
+    and @costs[network.source] == Cost {}
+    and every node, parent in @parents {
+      match parent {
+        some(edge) => network.links.get(edge) is some(link)
+          and link.to == node
+          and @has(node)
+          and @has(link.from)
+        none => node == network.source or not @has(node)
+      }
+    }
+}
+
+// Each node costs what its parent edge and the node before it add up to.
+pub spec fn Tree.adds_up(self, network: Network) -> Bool {
+  @is_joined(network) and every node, parent in @parents {
+    if parent is some(edge) { @line(node) == @line_by(network.links[edge]) }
+  }
+}
+
+pub spec fn Tree.differs_only_at(self, before: Tree, nodes: [Size]) -> Bool {
+  @costs.size == before.costs.size
+    and @parents.size == before.parents.size
+    and (every node, cost in @costs { cost == before.costs[node] or nodes.has(node) })
+    and every node, parent in @parents { parent == before.parents[node] or nodes.has(node) }
+}
+
+// The same nodes are reached, for the same total at this rate, and none takes longer.
+pub spec fn Tree.is_only_faster(self, before: Tree, rate: Rate) -> Bool {
+  every node in 0..@costs.size {
+    @has(node) == before.has(node)
+      and @line(node).at(rate) == before.line(node).at(rate)
+      and @line(node).time <= before.line(node).time
+  }
 }
