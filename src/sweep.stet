@@ -18,6 +18,8 @@ import ./schedule { Schedule }
 import ./tree { Tree }
 
 pub fn run(network: Network, range: Interval) -> History {
+  claim result.range == range and result.is_right(network)
+
   var tree = Tree(network, range.low)
   var history = History(range, tree)
   var schedule = Schedule(network.links.size, range.high)
@@ -35,13 +37,22 @@ pub fn run(network: Network, range: Interval) -> History {
     invariant tree.adds_up(network) and tree.is_settled(network, now)
     invariant is_ahead(schedule, network, now, range.high)
       and misses_nothing(schedule, tree, network)
+    invariant history.range == range and history.is_right_so_far(network, now)
+    invariant history.trees[history.trees.size - 1] == tree
 
     proof best_until_due(tree, network, schedule, now, rate)
+    proof stays_right(history, network, now, rate)
+    spec history_before = history
     spec tree_before = tree
     spec schedule_before = schedule
     due = schedule.take_due(rate)
     improved = tree.settle(network, due, rate)
     if not improved.is_empty() { history.add_stage(rate, tree, improved) }
+    prove every stage in 0..history_before.trees.size {
+      history.start(stage) == history_before.start(stage)
+    }
+
+    prove history.is_right_so_far(network, rate)
     spec now = rate
     prove is_ahead(schedule, network, now, range.high)
     prove every edge, link in network.links {
@@ -63,6 +74,8 @@ pub fn run(network: Network, range: Interval) -> History {
     }
   }
 
+  proof best_until_due(tree, network, schedule, now, range.high)
+  proof stays_right(history, network, now, range.high)
   history
 }
 
