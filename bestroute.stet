@@ -5,12 +5,16 @@
 
 pub module
 
+part proofs/bestroute
+
 import ./src/cost
 import ./src/history { History }
-import ./src/network { Network }
+import ./src/line
+import ./src/network { Network, best_between, is_valid_graph, prepend }
 import ./src/problem
 import ./src/rate as rates
 import ./src/sweep as sweeping
+import ./src/tree { no_route_undercuts }
 
 pub type Problem = problem.Problem
 pub type Amount = rates.Amount
@@ -30,10 +34,16 @@ pub data Winner { rates: Interval, route: Route }
 
 // The best routes from one source, at every rate in a range.
 pub type Atlas { network: Network, history: History }
+  claim @history.is_right(@network)
 
 // Traces the best routes from a source, as the rate rises through a range. The nodes are numbered
 // from 0 to node_count - 1. No cost may be negative, and each kind has to add up to an Int.
 pub fn sweep(node_count: Int, edges: [Edge], source: Int, range: Interval) -> Atlas fails Problem {
+  claim succeeds == is_valid_graph(node_count, edges, source)
+  claim if succeeds {
+    result.network.is_graph(node_count, edges, source) and result.range() == range
+  }
+
   checked = Network(node_count, edges, source)
   Atlas { history: sweeping.run(checked, range), network: checked }
 }
@@ -42,10 +52,31 @@ pub fn sweep(node_count: Int, edges: [Edge], source: Int, range: Interval) -> At
 // starts where the one before it ends, and its route takes more money and less time. The list is
 // empty if the destination can't be reached.
 pub fn Atlas.routes_to(self, destination: Int) -> List<Winner> fails Problem {
+  claim succeeds == (0 <= destination < @network.node_count())
+  claim if succeeds { result.is_empty() == not @network.reaches(destination) }
+  claim if succeeds { result.all(winner => @wins(winner, destination)) }
+
+  // The intervals cover the range, and the routes on both sides of a breakpoint cost the same
+  // there.
+  claim if succeeds and not result.is_empty() { covers(result, @range().low, @range().high) }
+  claim if succeeds {
+    every at in 1..result.size {
+      tie(result[at - 1].route, result[at].route, result[at].rates.low)
+    }
+  }
+
   node = @network.checked_node(destination)
   var winners = List<Winner>(), stage: Size = 0
   while stage <= @history.last_stage() {
+    invariant winners.all(winner => @wins(winner, destination))
+    invariant if stage == 0 {
+      winners.is_empty()
+    } else {
+      covers(winners, @range().low, @history.start(stage))
+    }
+
     (route, last_stage) = @route_in(node, stage) else break
+    proof wins_stages(self, route, node, stage, last_stage)
     interval = Interval { low: @history.start_of(stage), high: @history.start_of(last_stage + 1) }
     winners.push(Winner { rates: interval, route })
     stage = last_stage + 1
@@ -57,7 +88,19 @@ pub fn Atlas.routes_to(self, destination: Int) -> List<Winner> fails Problem {
 // The best route to a destination at one rate, or none if it can't be reached. At a breakpoint,
 // it's the faster of the two routes that meet there.
 pub fn Atlas.route_at(self, destination: Int, rate: Rate) -> Route? fails Problem {
-  (route, _) = try @route_in(@network.checked_node(destination), @stage_at(rate))
+  claim succeeds == (0 <= destination < @network.node_count() and @range().has(rate))
+  claim if succeeds {
+    match result {
+      some(found) =>
+        @is_route(found, destination) and @network.is_best(found.edges, destination, rate)
+      none => not @network.reaches(destination)
+    }
+  }
+
+  node = @network.checked_node(destination)
+  stage = @stage_at(rate)
+  (route, _) = try @route_in(node, stage)
+  proof wins_stages(self, route, node, stage, stage)
   route
 }
 
@@ -116,11 +159,37 @@ fn Atlas.cost_in(self, destination: Size, stage: Size) -> Cost {
 
 // Follows a stage's tree back from a node. Also returns the last stage that has the same route.
 fn Atlas.route_in(self, destination: Size, stage: Size) -> (Route, Size)? {
+  require stage <= @history.last_stage(), destination < @network.node_count()
+
+  claim match result {
+    some((route, last)) => @is_route(route, destination)
+      and stage <= last <= @history.last_stage()
+      and every each in stage..=last { @history.trees[each].line(destination) == route.cost.line() }
+    none => not @network.reaches(destination)
+  }
+
+  proof unreached(self, destination, stage)
   var edges = List<Int>(), cost = Cost {}
   var node = destination, last_stage = @history.last_stage()
   while node != @network.source {
+    invariant node < @network.node_count() and stage <= last_stage <= @history.last_stage()
+    invariant @network.leads(node, edges.reversed(), destination)
+      and @network.is_cost(edges.reversed(), cost)
+    invariant @history.trees[stage].has(node) or not @history.trees[stage].has(destination)
+    invariant every each in stage..=last_stage {
+      @history.trees[each].line(destination) == @history.trees[each].line(node).plus(cost.line())
+    }
+
     parent = try @history.parent(node, stage)
     link = @network.links[parent.edge]
+    prove every each in stage..=min(last_stage, parent.last_stage) {
+      link.to == node
+        and @history.trees[each].has(link.from)
+        and @history.trees[each].line(node) == @history.trees[each].line_by(link)
+    }
+
+    proof prepend(@network, parent.edge, edges.reversed(), destination)
+    prove (edges + [parent.edge]).reversed() == [parent.edge] + edges.reversed()
     edges.push(parent.edge)
     cost = cost.add(link.cost)
     last_stage = min(last_stage, parent.last_stage)
@@ -129,4 +198,32 @@ fn Atlas.route_in(self, destination: Size, stage: Size) -> (Route, Size)? {
 
   edges.reverse()
   (Route { edges, cost }, last_stage)
+}
+
+// The terms in which the claims above are written. src/network.stet has the rest.
+
+pub type Line = line.Line
+
+// It's a route from the source to the destination, and its cost is what its edges add up to.
+spec fn Atlas.is_route(self, route: Route, destination: Int) -> Bool {
+  @network.is_route(route.edges, destination) and @network.is_cost(route.edges, route.cost)
+}
+
+// It's a route, and no other is cheaper at any rate in its interval.
+spec fn Atlas.wins(self, winner: Winner, destination: Int) -> Bool {
+  @is_route(winner.route, destination) and every rate: Rate {
+    if winner.rates.has(rate) { @network.is_best(winner.route.edges, destination, rate) }
+  }
+}
+
+// The intervals run from one rate to another, and each starts where the one before it ends.
+spec fn covers(winners: [Winner], low: Rate, high: Rate) -> Bool {
+  winners.size > 0
+    and winners[0].rates.low == low
+    and winners[winners.size - 1].rates.high == high
+    and every at in 1..winners.size { winners[at - 1].rates.high == winners[at].rates.low }
+}
+
+spec fn tie(a: Route, b: Route, rate: Rate) -> Bool {
+  a.cost.line().at(rate) == b.cost.line().at(rate)
 }

@@ -70,4 +70,4 @@ internal fn break_even(faster: Cost, slower: Cost) -> Rate {
   rates.reduced(faster.money - slower.money, slower.time - faster.time)
 }
 
-internal spec fn Cost.line(self) -> Line { Line { money: @money, time: @time } }
+pub spec fn Cost.line(self) -> Line { Line { money: @money, time: @time } }

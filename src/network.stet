@@ -2,7 +2,7 @@
 part proofs/network
 
 import ./cost { Cost }
-import ./line { Line }
+import ./line { Line, cheap_between }
 import ./problem { Problem }
 import ./rate { Rate }
 
