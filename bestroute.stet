@@ -9,10 +9,10 @@ part proofs/bestroute
 
 import ./src/cost
 import ./src/history { History }
-import ./src/line
+import ./src/line { faster_gains }
 import ./src/network { Network, best_between, is_valid_graph, prepend }
 import ./src/problem
-import ./src/rate as rates
+import ./src/rate as rates { order_is_transitive }
 import ./src/sweep as sweeping
 import ./src/tree { no_route_undercuts }
 
@@ -108,13 +108,24 @@ pub fn Atlas.route_at(self, destination: Int, rate: Rate) -> Route? fails Proble
 // there are no such rates. The route is the numbers of its edges, from the source on. It needn't be
 // one that `routes_to` lists, since a tie explains it too.
 pub fn Atlas.explain(self, chosen: [Int]) -> Interval? fails Problem {
+  claim succeeds
+    == (@network.has_small_cost(chosen)
+      and any node in 0..@network.node_count() { @network.is_route(chosen, node) })
+  claim if succeeds {
+    every node in 0..@network.node_count() {
+      if @network.is_route(chosen, node) { @explains(result, chosen, node) }
+    }
+  }
+
   (destination, cost) = @network.follow(chosen)
 
   // Winners get faster as the rate rises. The chosen route gains on those that are slower, and
   // falls behind those that are faster. So it's closest between the two, and wins there or nowhere.
   low = @first_rate_within(destination, cost.time)
   high = @first_rate_within(destination, cost.time - 1)
-  if @cost_in(destination, @history.stage_at(low)).is_cheaper(cost, low) { return none }
+  proof closest_between(self, chosen, destination, low, high)
+  if @winner_in(destination, @history.stage_at(low)).cost.is_cheaper(cost, low) { return none }
+  prove @network.is_best(chosen, destination, low)
   Interval { low, high }
 }
 
@@ -143,18 +154,38 @@ fn Atlas.stage_at(self, rate: Rate) -> Size fails Problem {
 
 // The lowest rate whose winner takes at most this much time, or else the end of the range.
 fn Atlas.first_rate_within(self, destination: Size, time: Int) -> Rate {
+  claim @is_turning_point(destination, time, result)
+
   var first: Size = 0, end = @history.last_stage() + 1
   while first < end {
+    invariant first <= end <= @history.last_stage() + 1
+    invariant first == 0 or @has_slower_winner(destination, time, @history.start(first))
+    invariant end > @history.last_stage()
+      or @has_winner_within(destination, time, @history.start(end))
+
     middle = (first + end) / 2
-    if @cost_in(destination, middle).time <= time { end = middle } else { first = middle + 1 }
+    if @winner_in(destination, middle).cost.time <= time {
+      end = middle
+    } else {
+      first = middle + 1
+    }
   }
 
   @history.start_of(first)
 }
 
-fn Atlas.cost_in(self, destination: Size, stage: Size) -> Cost {
+// The winner in a stage, for a destination that can be reached.
+fn Atlas.winner_in(self, destination: Size, stage: Size) -> Route {
+  claim @is_route(result, destination)
+  claim every rate: Rate {
+    if rate.is_between(@history.start(stage), @history.start(stage + 1)) {
+      @network.is_best(result.edges, destination, rate)
+    }
+  }
+
   (route, _) = @route_in(destination, stage) else panic("the destination can be reached")
-  route.cost
+  proof wins_stages(self, route, destination, stage, stage)
+  route
 }
 
 // Follows a stage's tree back from a node. Also returns the last stage that has the same route.
@@ -226,4 +257,12 @@ spec fn covers(winners: [Winner], low: Rate, high: Rate) -> Bool {
 
 spec fn tie(a: Route, b: Route, rate: Rate) -> Bool {
   a.cost.line().at(rate) == b.cost.line().at(rate)
+}
+
+// The answer has just those rates in the range at which the route is best.
+spec fn Atlas.explains(self, answer: Interval?, edges: [Int], destination: Int) -> Bool {
+  every rate: Rate {
+    (answer is some(interval) and interval.has(rate))
+      == (@range().has(rate) and @network.is_best(edges, destination, rate))
+  }
 }
