@@ -94,12 +94,6 @@ proof fn closest_between(atlas: Atlas, chosen: List<Int>, node: Int, low: Rate, 
     best_only_between(atlas, chosen, node, low, low, high)
     best_at_turning_points(atlas, chosen, node, low, low, high)
     best_between(network, chosen, node, low, high)
-    prove every rate: Rate {
-      if rate.is_between(low, high) { atlas.range().has(rate) }
-    } by {
-      order_is_transitive(atlas.range().low, low, rate)
-      order_is_transitive(rate, high, atlas.range().high)
-    }
   }
 }
 

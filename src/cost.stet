@@ -1,5 +1,5 @@
 // A pair of costs, and its total at a rate. As the rate varies, the total is a straight line.
-import ./line { Line }
+import ./line { Line, divides_total }
 import ./problem { Problem }
 import ./rate as rates { Amount, Positive, Rate }
 
@@ -26,6 +26,7 @@ pub fn Cost.at(self, rate: Rate) -> Fraction {
 
   // A rate is in lowest terms, so only the time can share a factor with its denominator.
   divisor = @time.gcd(rate.denominator)
+  proof divides_total(@line(), rate, divisor)
   Fraction { numerator: @scaled(rate) / divisor, denominator: rate.denominator / divisor }
 }
 

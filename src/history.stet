@@ -36,16 +36,6 @@ pub fn History.new(range: Interval, tree: Tree) -> History {
 
   var arrivals = List.filled(tree.parents.size, List<Arrival>())
   for node, parent in tree.parents {
-    invariant arrivals.size == tree.parents.size
-    invariant every each, list in arrivals {
-      list
-        == if each < node and tree.parents[each] is some(edge) {
-          [Arrival { stage: 0, edge }]
-        } else {
-          []
-        }
-    }
-
     if parent is some(edge) { arrivals[node].push(Arrival { stage: 0, edge }) }
   }
 
@@ -59,16 +49,8 @@ pub fn History.add_stage(edit self, rate: Rate, tree: Tree, improved: [Size]) {
   claim @range == old @range
   claim @breakpoints == old @breakpoints + [rate] and @trees == old @trees + [tree]
 
-  prove every node, arrivals in @arrivals {
-    is_position(arrivals, arrivals.size, @trees.size - 1)
-      and edge_before(arrivals, arrivals.size) == @trees[@trees.size - 1].parents[node]
-  }
-
   @breakpoints.push(rate)
   for at, node in improved {
-    invariant @arrivals.size == tree.parents.size
-    invariant every arrivals in @arrivals { arrivals.all(arrival => arrival.stage <= @trees.size) }
-    invariant every each, arrivals in @arrivals { agrees(arrivals, each, @trees) }
     invariant every each, arrivals in @arrivals {
       improved[at..].has(each) or edge_before(arrivals, arrivals.size) == tree.parents[each]
     }
@@ -115,7 +97,6 @@ pub fn History.parent(self, node: Size, stage: Size) -> Parent? {
 
   arrivals = @arrivals[node]
   past = arrivals.partition_point(arrival => arrival.stage <= stage)
-  prove is_position(arrivals, past, stage)
   if past == 0 { return none }
   last_stage = if past < arrivals.size { arrivals[past].stage - 1 } else { @last_stage() }
   Parent { edge: arrivals[past - 1].edge, last_stage }

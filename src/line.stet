@@ -27,6 +27,20 @@ pub proof fn totals_add(a: Line, b: Line, rate: Rate) {
   claim a.plus(b).at(rate) == a.at(rate) + b.at(rate)
 }
 
+// A common factor of the time and the rate's denominator cancels out of a total.
+pub proof fn divides_total(line: Line, rate: Rate, divisor: Int) {
+  require divisor > 0, line.time % divisor == 0, rate.denominator % divisor == 0
+
+  spec denominator = rate.denominator / divisor
+
+  claim line.at(rate) / divisor * rate.denominator == line.at(rate) * denominator
+
+  numerator = line.money * denominator + line.time / divisor * rate.numerator
+  prove rate.denominator == denominator * divisor and line.time == line.time / divisor * divisor
+  prove line.at(rate) == numerator * divisor
+  prove line.at(rate) / divisor == numerator
+}
+
 // As the rate rises, the faster of two lines never loses ground.
 pub proof fn faster_gains(a: Line, b: Line, low: Rate, high: Rate) {
   require low.is_at_most(high)

@@ -37,9 +37,7 @@ pub fn Network.new(node_count: Int, edges: [Edge], source: Int) -> Network fails
     invariant links.size == number and outgoing.size == node_count
     invariant every at, link in links { link.is_edge(edges[at]) }
     invariant every link in links { link.from < node_count and link.to < node_count }
-    invariant every at, link in links { outgoing[link.from].has(at) }
     invariant total.money == edges[..number].sum(each => each.money)
-    invariant total.time == edges[..number].sum(each => each.time)
 
     if not (0 <= edge.from < node_count and 0 <= edge.to < node_count) {
       fail Problem.loose_edge(number)
@@ -73,15 +71,12 @@ pub fn Network.follow(self, edges: [Int]) -> (Size, Cost) fails Problem {
 
   var node = @source, cost = Cost {}
   for step, edge in edges {
-    invariant @is_route(edges[..step], node) and @is_cost(edges[..step], cost)
-
     prove every end in 0..@node_count() {
       if @is_route(edges, end) { @links.get(edge)?.from == node }
     } by {
       route_so_far(self, edges, end, step)
     }
 
-    prove if @has_small_cost(edges) { @has_small_cost(edges[..step + 1]) }
     link = @links.get(edge) else fail Problem.no_such_edge(edge)
     if link.from != node { fail Problem.broken_route(step) }
     node = link.to

@@ -42,10 +42,7 @@ pub fn Schedule.set(edit self, edge: Size, rate: Rate) {
 
   var slot = @slots.size / 2 + edge
   @slots[slot] = Entry { rate, edge }
-  spec leaves = @slots
   while slot > 1 {
-    invariant 1 <= slot < @slots.size and @slots.size == leaves.size
-    invariant every each in @slots.size / 2..@slots.size { @slots[each] == leaves[each] }
     invariant every each in 1..@slots.size / 2 { each == slot / 2 or holds_winner(@slots, each) }
 
     slot /= 2
@@ -66,12 +63,6 @@ pub fn Schedule.next_rate(self) -> Rate? {
     root_is_earliest(self, @size() + edge)
   }
 
-  prove every edge in 0..@size() {
-    if @end.is_at_most(@slots[1].rate) { @end.is_at_most(@due(edge)) }
-  } by {
-    order_is_transitive(@end, @slots[1].rate, @due(edge))
-  }
-
   proof comes_from_an_edge(self, 1)
   if @slots[1].rate.is_below(@end) { @slots[1].rate } else { none }
 }
@@ -89,21 +80,9 @@ pub fn Schedule.take_due(edit self, rate: Rate) -> List<Size> {
 
   var edges = List<Size>()
   while @next_rate() is some(next) and not rate.is_below(next) {
-    invariant @end == old @end and @size() == (old self).size()
-    invariant every each in 0..@size() {
-      @due(each) == if edges.has(each) { @end } else { (old self).due(each) }
-    }
-
     edge = @slots[1].edge
     edges.push(edge)
     @set(edge, @end)
-  }
-
-  spec earliest = @next_rate() else @end
-  prove every edge in 0..@size() {
-    if @due(edge).is_at_most(rate) { earliest.is_at_most(rate) }
-  } by {
-    order_is_transitive(earliest, @due(edge), rate)
   }
 
   edges

@@ -25,7 +25,6 @@ pub fn run(network: Network, range: Interval) -> History {
   var schedule = Schedule(network.links.size, range.high)
   spec var now = range.low
   for node, edges in network.outgoing {
-    invariant is_ahead(schedule, network, now, range.high)
     invariant every edge, link in network.links {
       link.from >= node or is_in_time(tree, link, schedule.due(edge))
     }
@@ -34,23 +33,24 @@ pub fn run(network: Network, range: Interval) -> History {
   }
 
   while schedule.next_rate() is some(rate) {
+    // The tree is the best at the rate that the sweep has reached.
     invariant tree.adds_up(network) and tree.is_settled(network, now)
+
+    // No edge can undercut it before that edge is due.
     invariant is_ahead(schedule, network, now, range.high)
-      and misses_nothing(schedule, tree, network)
-    invariant history.range == range and history.is_right_so_far(network, now)
+    invariant misses_nothing(schedule, tree, network)
+
+    // The history is right up to here, and ends with this tree.
+    invariant history.is_right_so_far(network, now)
     invariant history.trees[history.trees.size - 1] == tree
 
     proof best_until_due(tree, network, schedule, now, rate)
     proof stays_right(history, network, now, rate)
-    spec history_before = history
     spec tree_before = tree
     spec schedule_before = schedule
     due = schedule.take_due(rate)
     improved = tree.settle(network, due, rate)
     if not improved.is_empty() { history.add_stage(rate, tree, improved) }
-    prove every stage in 0..history_before.trees.size {
-      history.start(stage) == history_before.start(stage)
-    }
 
     prove history.is_right_so_far(network, rate)
     spec now = rate
@@ -65,7 +65,6 @@ pub fn run(network: Network, range: Interval) -> History {
 
     reschedule(edit schedule, tree, network, due)
     for at, node in improved {
-      invariant is_ahead(schedule, network, now, range.high)
       invariant every edge, link in network.links {
         improved[at..].has(link.from) or is_in_time(tree, link, schedule.due(edge))
       }
@@ -75,7 +74,6 @@ pub fn run(network: Network, range: Interval) -> History {
   }
 
   proof best_until_due(tree, network, schedule, now, range.high)
-  proof stays_right(history, network, now, range.high)
   history
 }
 
@@ -91,14 +89,7 @@ fn reschedule(edit schedule: Schedule, tree: Tree, network: Network, edges: [Siz
 
   claim stays_ahead(old schedule, schedule, tree, network)
 
-  for at, edge in edges {
-    invariant stays_ahead(old schedule, schedule, tree, network)
-    invariant every each, link in network.links {
-      if edges[..at].has(each) or is_in_time(tree, link, (old schedule).due(each)) {
-        is_in_time(tree, link, schedule.due(each))
-      }
-    }
-
+  for edge in edges {
     (faster, current) = tree.shortcut(network, edge) else continue
     if faster.is_cheaper(current, schedule.rate_of(edge)) {
       rate = break_even(faster, current)

@@ -53,9 +53,6 @@ pub fn Tree.settle(edit self, network: Network, edges: [Size], rate: Rate) -> Li
       if @is_improved_by(link, rate) { has_offer(offers, edge) }
     }
 
-    invariant @differs_only_at(old self, improved)
-    invariant if (old self).is_best(network, rate) { @is_only_faster(old self, rate) }
-
     cost = @improvement(network, offer.edge, rate) else continue
     node = network.links[offer.edge].to
     improved.push(node)

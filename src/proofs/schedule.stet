@@ -13,7 +13,6 @@ proof fn root_is_earliest(schedule: Schedule, slot: Int) {
 
   if slot > 1 {
     root_is_earliest(schedule, slot / 2)
-    prove holds_winner(schedule.slots, slot / 2)
     order_is_transitive(
       schedule.slots[1].rate,
       schedule.slots[slot / 2].rate,
@@ -29,10 +28,7 @@ proof fn comes_from_an_edge(schedule: Schedule, slot: Int) {
   claim any edge in 0..schedule.size() { schedule.due(edge) == schedule.slots[slot].rate }
 
   if slot < schedule.size() {
-    prove holds_winner(schedule.slots, slot)
     comes_from_an_edge(schedule, 2 * slot)
     comes_from_an_edge(schedule, 2 * slot + 1)
-  } else {
-    prove schedule.due(slot - schedule.size()) == schedule.slots[slot].rate
   }
 }

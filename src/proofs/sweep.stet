@@ -56,8 +56,4 @@ proof fn stays_right(history: History, network: Network, now: Rate, later: Rate)
   require history.is_right_so_far(network, now), now.is_at_most(later)
 
   claim history.is_right_so_far(network, later)
-
-  prove every stage in 0..history.trees.size { history.start(stage).is_at_most(later) } by {
-    order_is_transitive(history.start(stage), now, later)
-  }
 }

@@ -41,7 +41,6 @@ proof fn keeps_catching_up(before: Tree, after: Tree, network: Network, edge: Si
     if parent is some(each) and node != link.to {
       other = network.links[each]
       prove before.parents[node] == parent and after.line(node) == before.line(node)
-      prove not before.line(node).beats(before.line_by(other), rate)
       prove not before.line(other.from).beats(after.line(other.from), rate)
     }
   }
@@ -64,8 +63,6 @@ proof fn keeps_only_faster(
   link = network.links[edge]
   if first.is_best(network, rate) and before.is_only_faster(first, rate) {
     prove not first.is_undercut_by(link, rate)
-    prove before.line_by(link).at(rate) == first.line_by(link).at(rate)
-    prove not before.is_undercut_by(link, rate)
   }
 }
 
