@@ -53,6 +53,9 @@ Interval is Shown {
 }
 
 pub fn Interval.new(low: Rate, high: Rate) -> Interval fails Problem {
+  claim succeeds == low.is_at_most(high)
+  claim if succeeds { result.low == low and result.high == high }
+
   if high.is_below(low) { fail Problem.backward_interval }
   Interval { low, high }
 }
