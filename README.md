@@ -53,3 +53,34 @@ demo/main.stet is a longer example, with named towns and hourly rates. Build it 
   most 2^63 - 1, and so does their time.
 - An interval includes both of its ends, so neighbors share their breakpoint.
 - Bad input fails with a `Problem` that says what's wrong.
+
+## Speed
+
+A sweep does a little work each time that any node's route changes, but it only stores the swaps.
+Routes are put together when you ask for them. bench/main.stet times a square grid with random
+costs, over all rates. On one core:
+
+| Nodes | Edges | Swaps | The sweep | Memory | Listing the far corner's routes |
+|-|-|-|-|-|-|
+| 10,000 | 39,600 | 11,523 | 45 ms | 7 MB | 0.3 ms |
+| 90,000 | 358,800 | 114,100 | 2.3 s | 70 MB | 3 ms |
+| 490,000 | 1,957,200 | 671,898 | 40 s | 350 MB | 19 ms |
+
+## What's proved
+
+These hold for every graph and range, in each call that returns:
+- A route from `routes_to` or `route_at` leads from the source to the destination, and its cost is
+  what its edges add up to. You're told that there's no route only if there is none.
+- No other route is cheaper, at the rate that you asked about or at any rate in the listed interval.
+- A destination's intervals run from one end of the range to the other, and each starts where the
+  one before it ends. The routes on both sides of a breakpoint cost exactly the same there.
+- `explain` gives all the rates in the range at which no route is cheaper than yours, and no others.
+- `cost.at(rate)` is exactly `money + rate * time`.
+- `sweep`, `routes_to`, `route_at` and `explain` refuse bad input, and nothing else.
+
+These are only tested, mostly against a plain search on generated graphs:
+- Every call ends, and none panics. Sums are checked for overflow as they run, and the limit on
+  costs is meant to keep that from happening.
+- Fractions are in lowest terms. An interval is more than a single rate unless the range is one, each
+  route is faster than the one before it, and ties go as NOTES.md says.
+- What `tree_at`, `swaps` and `breakpoints` return.
