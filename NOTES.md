@@ -22,11 +22,13 @@
 ## Other rules
 - At a breakpoint, `route_at` and `tree_at` give the faster route, which is the one that wins just
   above it. The same goes for a tie at the low end of the range.
-- A tie at the high end of the range isn't a breakpoint, and the slower route is listed there, unless
-  the range is a single rate.
-- A route that's only best at a single rate isn't listed, unless that's the whole range, but `explain`
-  gives that rate.
-- Of routes with the same money and the same time, just one is listed, and `explain` accepts them all.
+- A tie at the high end of the range isn't a breakpoint, and the slower route is listed there,
+  unless the range is a single rate.
+- A route that's only best at a single rate isn't listed, unless that's the whole range, but
+  `explain` gives that rate.
+- Of routes with the same money and the same time, just one is listed, and `explain` accepts them
+  all.
 - The route from the source to itself has no edges, and wins on the whole range.
-- A chosen route may have cycles. It's refused if its money or its time adds up to more than 2^63 - 1.
+- A chosen route may have cycles. It's refused if its money or its time adds up to more than 2^63 -
+  1.
 - Asking for a route or a tree at a rate outside the range is refused.
