@@ -7,6 +7,9 @@
   seconds. That's what lets a breakpoint be an exact fraction.
 - **What if only a rate outside the range explains a route?** The answer is that no rate does, since
   only the range was traced.
+- **How many nodes are too many?** SPEC.md gives no limit, but a node count alone can ask for more
+  memory than there is. The limit is 10,000,000, which fit in a gigabyte, unless the caller passes
+  another.
 
 ## Rules that must always hold
 1. At any rate in the range, the listed route costs exactly what a fresh shortest-path search would

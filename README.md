@@ -51,6 +51,8 @@ demo/main.stet is a longer example, with named towns and hourly rates. Build it 
   Loops, parallel edges and costs of 0 are fine.
 - Costs are whole numbers, so pick a small enough unit. All the edges' money has to add up to at
   most 2^63 - 1, and so does their time.
+- A node takes up to 90 bytes even if it has no edges, so `sweep` refuses more than 10,000,000. For
+  a larger graph, pass it a higher `max_nodes`.
 - An interval includes both of its ends, so neighbors share their breakpoint.
 - Bad input fails with a `Problem` that says what's wrong.
 

@@ -36,14 +36,25 @@ pub data Winner { rates: Interval, route: Route }
 pub type Atlas { network: Network, history: History }
   claim @history.is_right(@network)
 
+// A node takes up to 90 bytes even if no edge touches it, so this many stay within a gigabyte.
+pub const default_max_nodes = 10_000_000
+
 // Traces the best routes from a source, as the rate rises through a range. The nodes are numbered
 // from 0 to node_count - 1. No cost may be negative, and each kind has to add up to an Int.
-pub fn sweep(node_count: Int, edges: [Edge], source: Int, range: Interval) -> Atlas fails Problem {
-  claim succeeds == is_valid_graph(node_count, edges, source)
+// `max_nodes` keeps a wild node count from using up the memory, so raise it for a larger graph.
+pub fn sweep(
+  node_count: Int,
+  edges: [Edge],
+  source: Int,
+  range: Interval,
+  max_nodes: Int = default_max_nodes,
+) -> Atlas fails Problem {
+  claim succeeds == (node_count <= max_nodes and is_valid_graph(node_count, edges, source))
   claim if succeeds {
     result.network.is_graph(node_count, edges, source) and result.range() == range
   }
 
+  if node_count > max_nodes { fail :too_many_nodes(node_count, max_nodes) }
   checked = Network(node_count, edges, source)
   Atlas { history: sweeping.run(checked, range), network: checked }
 }

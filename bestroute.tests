@@ -137,3 +137,15 @@ test "a node keeps its edge if another one only ties with it" {
   atlas = sweep(4, edges, source: 0, Interval(Rate(0), Rate(2)))
   expect atlas.swaps() == [Swap { rate: Rate(1), node: 1, old_edge: 0, new_edge: 1 }]
 }
+
+test "a node count that would use up the memory is refused" {
+  range = Interval(Rate(0), Rate(1))
+  expect sweep(Int.max_value(), [], source: 0, range) fails :too_many_nodes(_, 10_000_000)
+  expect sweep(10_000_001, [], source: 0, range) fails :too_many_nodes(10_000_001, 10_000_000)
+}
+
+test "the caller can choose the limit on nodes" {
+  range = Interval(Rate(0), Rate(1))
+  expect sweep(4, roads, source: 0, range, max_nodes: 4) succeeds
+  expect sweep(4, roads, source: 0, range, max_nodes: 3) fails :too_many_nodes(4, 3)
+}

@@ -6,6 +6,8 @@ pub type Problem =
   | backward_interval
   | rate_out_of_range
   | no_such_node(Int)
+  // Holds the node count and the limit on it.
+  | too_many_nodes(Int, Int)
   // These three hold an edge's number.
   | no_such_edge(Int)
   | loose_edge(Int)
@@ -22,6 +24,7 @@ Problem is Shown {
       :backward_interval => "the interval's low rate is above its high rate"
       :rate_out_of_range => "the rate is outside the range that was swept"
       :no_such_node(node) => "there's no node {node}"
+      :too_many_nodes(count, limit) => "there are {count} nodes, and max_nodes is {limit}"
       :no_such_edge(edge) => "there's no edge {edge}"
       :loose_edge(edge) => "edge {edge} starts or ends at a node that doesn't exist"
       :negative_cost(edge) => "edge {edge} has a negative cost"
