@@ -45,6 +45,7 @@ demo/main.stet is a longer example, with named towns and hourly rates. Build it 
 | `atlas.tree_at(rate)` | The last edge of each node's best route |
 | `atlas.swaps()`, `atlas.breakpoints()` | Each change to the tree, and the rates of those changes |
 | `route.cost.at(rate)` | The route's total, as an exact fraction |
+| `route.cost.add(other)` | The cost of two routes together. It's refused if a sum is over 2^63 - 1 |
 | `Rate(25, 2)`, `Rate.highest()` | The rate 25/2, and a rate that no breakpoint is above |
 
 - Nodes are numbered from 0, and an edge's number is its index in your list. Edges are one-way.

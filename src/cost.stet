@@ -43,13 +43,11 @@ internal fn Cost.is_better(self, other: Cost, rate: Rate) -> Bool {
   (@scaled(rate), @time) < (other.scaled(rate), other.time)
 }
 
-// The cost of one route followed by another. Each sum has to fit in an Int.
-pub fn Cost.add(self, other: Cost) -> Cost {
-  Cost { money: @money + other.money, time: @time + other.time }
-}
+// The cost of one route followed by another. It's refused if either sum doesn't fit in an Int.
+pub fn Cost.add(self, other: Cost) -> Cost fails Problem {
+  claim succeeds == @line().plus(other.line()).fits()
+  claim if succeeds { result.line() == @line().plus(other.line()) }
 
-// Adds costs that come from the user, and so may be too large.
-internal fn Cost.checked_add(self, other: Cost) -> Cost fails Problem {
   money = @money.checked_add(other.money) else fail Problem.costs_too_large
   time = @time.checked_add(other.time) else fail Problem.costs_too_large
   Cost { money, time }

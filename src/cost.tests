@@ -26,3 +26,12 @@ test "a toll road is cheaper only above the rate at which it breaks even" {
   expect not free_road.is_cheaper(toll_road, rate) and not toll_road.is_cheaper(free_road, rate)
   expect toll_road.is_cheaper(free_road, Rate(67, 100))
 }
+
+test "costs add up to the largest Int, and a larger sum is refused" {
+  top = Int.max_value()
+  expect Cost { money: top - 1, time: 2 }.add(Cost { money: 1, time: top - 2 })
+    == Cost { money: top, time: top }
+
+  most = each(Cost { money: top }, Cost { time: top })
+  expect most.add(most) fails :costs_too_large
+}

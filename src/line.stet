@@ -17,6 +17,9 @@ pub spec fn Line.plus(self, other: Line) -> Line {
   Line { money: @money + other.money, time: @time + other.time }
 }
 
+// It's small enough to be a Cost.
+pub spec fn Line.fits(self) -> Bool { @money <= Int.max_value() and @time <= Int.max_value() }
+
 // It's cheaper at the rate, or else as cheap and faster.
 pub spec fn Line.beats(self, other: Line, rate: Rate) -> Bool {
   @at(rate) < other.at(rate) or (@at(rate) == other.at(rate) and @time < other.time)

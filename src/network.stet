@@ -12,6 +12,11 @@ pub data Edge { from: Int, to: Int, money: Int, time: Int }
 // An edge that has been checked.
 pub data Link { from: Size, to: Size, cost: Cost }
 
+// The cost of a best route together with this edge. The limit on a graph's costs makes it fit.
+pub fn Link.added_to(self, cost: Cost) -> Cost {
+  Cost { money: cost.money + @cost.money, time: cost.time + @cost.time }
+}
+
 pub type Network {
   pub readonly source: Size,
   pub readonly links: List<Link>,
@@ -45,7 +50,7 @@ pub fn Network.new(node_count: Int, edges: [Edge], source: Int) -> Network fails
 
     if edge.money < 0 or edge.time < 0 { fail Problem.negative_cost(number) }
     cost = Cost { money: edge.money, time: edge.time }
-    total = total.checked_add(cost)
+    total = total.add(cost)
     links.push(Link { from: edge.from, to: edge.to, cost })
     outgoing[edge.from].push(number)
   }
@@ -80,7 +85,7 @@ pub fn Network.follow(self, edges: [Int]) -> (Size, Cost) fails Problem {
     link = @links.get(edge) else fail Problem.no_such_edge(edge)
     if link.from != node { fail Problem.broken_route(step) }
     node = link.to
-    cost = cost.checked_add(link.cost)
+    cost = cost.add(link.cost)
   }
 
   (node, cost)
@@ -132,9 +137,7 @@ pub spec fn Network.line(self, edges: [Int]) -> Line {
 
 pub spec fn Network.is_cost(self, edges: [Int], cost: Cost) -> Bool { @line(edges) == cost.line() }
 
-pub spec fn Network.has_small_cost(self, edges: [Int]) -> Bool {
-  @line(edges).money <= Int.max_value() and @line(edges).time <= Int.max_value()
-}
+pub spec fn Network.has_small_cost(self, edges: [Int]) -> Bool { @line(edges).fits() }
 
 // Whether no route to a node costs less at a rate than these edges do.
 pub spec fn Network.is_best(self, edges: [Int], to: Int, rate: Rate) -> Bool {

@@ -78,7 +78,7 @@ pub fn Tree.shortcut(self, network: Network, edge: Size) -> (Cost, Cost)? {
   }
 
   link = network.links[edge]
-  offered = (try @costs[link.from]).add(link.cost)
+  offered = link.added_to(try @costs[link.from])
   current = @costs[link.to] else panic("a best tree has every node that the source reaches")
   if offered.time < current.time { (offered, current) } else { none }
 }
@@ -109,7 +109,7 @@ fn Tree.improvement(self, network: Network, edge: Size, rate: Rate) -> Cost? {
   claim if result is some(found) { found.line() == @line_by(network.links[edge]) }
 
   link = network.links[edge]
-  cost = (try @costs[link.from]).add(link.cost)
+  cost = link.added_to(try @costs[link.from])
   if @costs[link.to] is some(current) and not cost.is_better(current, rate) { return none }
   cost
 }
