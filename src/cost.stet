@@ -1,4 +1,5 @@
 // A pair of costs, and its total at a rate. As the rate varies, the total is a straight line.
+import ./divisors { gcd_cancels, is_coprime, lowest_terms_are_unique, sum_is_coprime }
 import ./line { Line, divides_total }
 import ./problem { Problem }
 import ./rate as rates { Amount, Positive, Rate }
@@ -8,6 +9,7 @@ pub data Cost { money: Amount = 0, time: Amount = 0 }
 
 // An exact total, in lowest terms.
 pub type Fraction { pub readonly numerator: i128, pub readonly denominator: Positive }
+  claim is_coprime(@numerator, @denominator)
 
 Fraction is Equal
 
@@ -27,6 +29,8 @@ pub fn Cost.at(self, rate: Rate) -> Fraction {
   // A rate is in lowest terms, so only the time can share a factor with its denominator.
   divisor = @time.gcd(rate.denominator)
   proof divides_total(@line(), rate, divisor)
+  proof gcd_cancels(@time, rate.denominator, divisor)
+  proof sum_is_coprime(@money, @time / divisor, rate.numerator, rate.denominator / divisor, divisor)
   Fraction { numerator: @scaled(rate) / divisor, denominator: rate.denominator / divisor }
 }
 
@@ -70,3 +74,10 @@ internal fn break_even(faster: Cost, slower: Cost) -> Rate {
 }
 
 pub spec fn Cost.line(self) -> Line { Line { money: @money, time: @time } }
+
+// `==` is true of two totals just when they're the same number.
+pub proof fn same_totals_are_equal(a: Fraction, b: Fraction) {
+  claim (a == b) == (a.numerator * b.denominator == b.numerator * a.denominator)
+
+  lowest_terms_are_unique(a.numerator, a.denominator, b.numerator, b.denominator)
+}

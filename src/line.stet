@@ -35,13 +35,13 @@ pub proof fn divides_total(line: Line, rate: Rate, divisor: Int) {
   require divisor > 0, line.time % divisor == 0, rate.denominator % divisor == 0
 
   spec denominator = rate.denominator / divisor
+  spec numerator = line.money * denominator + line.time / divisor * rate.numerator
 
+  claim line.at(rate) / divisor == numerator
   claim line.at(rate) / divisor * rate.denominator == line.at(rate) * denominator
 
-  numerator = line.money * denominator + line.time / divisor * rate.numerator
   prove rate.denominator == denominator * divisor and line.time == line.time / divisor * divisor
   prove line.at(rate) == numerator * divisor
-  prove line.at(rate) / divisor == numerator
 }
 
 // As the rate rises, the faster of two lines never loses ground.

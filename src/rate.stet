@@ -1,4 +1,5 @@
 // Exchange rates, as exact fractions, and intervals of them.
+import ./divisors { gcd_cancels, is_coprime, lowest_terms_are_unique }
 import ./problem { Problem }
 
 pub type Amount = Int where it >= 0
@@ -6,6 +7,7 @@ pub type Positive = Int where it >= 1
 
 // How much money one unit of time is worth. It's kept in lowest terms, so `==` compares values.
 pub type Rate { pub readonly numerator: Amount, pub readonly denominator: Positive }
+  claim is_coprime(@numerator, @denominator)
 
 Rate is Equal
 
@@ -27,12 +29,17 @@ pub fn Rate.new(numerator: Int, denominator: Int = 1) -> Rate fails Problem {
 }
 
 // The highest rate that there is. No breakpoint is above it, so it stands for "no upper limit".
-pub fn Rate.highest() -> Rate { Rate { numerator: Int.max_value(), denominator: 1 } }
+pub fn Rate.highest() -> Rate {
+  claim every rate: Rate { rate.is_at_most(result) }
+
+  Rate { numerator: Int.max_value(), denominator: 1 }
+}
 
 internal fn reduced(numerator: Amount, denominator: Positive) -> Rate {
   claim result.numerator * denominator == numerator * result.denominator
 
   divisor = numerator.gcd(denominator)
+  proof gcd_cancels(numerator, denominator, divisor)
   Rate { numerator: numerator / divisor, denominator: denominator / divisor }
 }
 
@@ -77,4 +84,11 @@ pub spec fn Rate.is_between(self, low: Rate, high: Rate) -> Bool {
 
 pub proof fn order_is_transitive(a: Rate, b: Rate, c: Rate) {
   claim if a.is_at_most(b) and b.is_at_most(c) { a.is_at_most(c) }
+}
+
+// `==` is true of two rates just when they're the same number.
+pub proof fn same_rates_are_equal(a: Rate, b: Rate) {
+  claim (a == b) == (a.numerator * b.denominator == b.numerator * a.denominator)
+
+  lowest_terms_are_unique(a.numerator, a.denominator, b.numerator, b.denominator)
 }

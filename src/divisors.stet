@@ -1,0 +1,102 @@
+// What proofs need to know about fractions in lowest terms. None of this is compiled.
+
+// Nothing above 1 divides both of these, which aren't negative.
+pub spec fn is_coprime(a: Int, b: Int) -> Bool {
+  opaque
+
+  a >= 0 and b >= 0 and a + b > 0 and every d in 2..=a + b { a % d != 0 or b % d != 0 }
+}
+
+pub proof fn is_multiple(n: Int, d: Int, times: Int) {
+  require d > 0, n >= 0, n == times * d
+
+  claim n % d == 0
+
+  division_is_unique(n, d, times, 0)
+}
+
+// Dividing two numbers by their greatest common divisor leaves them with no other.
+pub proof fn gcd_cancels(a: Int, b: Int, gcd: Int) {
+  require 0 <= a <= Int.max_value(), 0 < b <= Int.max_value(), gcd == a.gcd(b)
+
+  claim is_coprime(a / gcd, b / gcd)
+
+  prove a == a / gcd * gcd and b == b / gcd * gcd
+  prove every d in 2..=a / gcd + b / gcd { a / gcd % d != 0 or b / gcd % d != 0 } by {
+    if a / gcd % d == 0 and b / gcd % d == 0 {
+      is_multiple(a, d * gcd, a / gcd / d)
+      is_multiple(b, d * gcd, b / gcd / d)
+      prove gcd < d * gcd <= b
+      prove gcd % (d * gcd) == 0
+    }
+  }
+}
+
+proof fn difference_is_coprime(a: Int, b: Int) {
+  require is_coprime(a, b), a >= b
+
+  claim is_coprime(a - b, b)
+
+  prove every d in 2..=a { (a - b) % d != 0 or b % d != 0 } by {
+    if (a - b) % d == 0 and b % d == 0 { is_multiple(a, d, (a - b) / d + b / d) }
+  }
+}
+
+// Euclid's lemma, by his algorithm.
+proof fn divides_rest(a: Int, b: Int, c: Int, d: Int) {
+  require is_coprime(a, b), c >= 0, d > 0, a * c % d == 0, b * c % d == 0
+  decreases (a + b, b)
+
+  claim c % d == 0
+
+  if a < b {
+    divides_rest(b, a, c, d)
+  } else if b > 0 {
+    difference_is_coprime(a, b)
+    is_multiple((a - b) * c, d, a * c / d - b * c / d)
+    divides_rest(a - b, b, c, d)
+  } else {
+    prove a % a == 0 and b % a == 0
+    prove a == 1
+  }
+}
+
+// A number has only one form in lowest terms.
+pub proof fn lowest_terms_are_unique(a: Int, b: Int, c: Int, d: Int) {
+  require is_coprime(a, b), is_coprime(c, d), b > 0, d > 0
+
+  claim if a * d == c * b { a == c and b == d }
+
+  if a * d == c * b {
+    is_multiple(a * d, b, c)
+    is_multiple(b * d, b, d)
+    divides_rest(a, b, d, b)
+    is_multiple(c * b, d, a)
+    is_multiple(d * b, d, b)
+    divides_rest(c, d, b, d)
+    prove b == d
+  }
+}
+
+// whole + times * top / bottom stays in lowest terms, if `times` has nothing to cancel. The
+// fraction top / (bottom * factor) is in lowest terms.
+pub proof fn sum_is_coprime(whole: Int, times: Int, top: Int, bottom: Int, factor: Int) {
+  require is_coprime(times, bottom), is_coprime(top, bottom * factor)
+  require whole >= 0, bottom > 0, factor > 0
+
+  spec total = whole * bottom + times * top
+
+  claim is_coprime(total, bottom)
+
+  prove times >= 0 and top >= 0 and total >= 0
+  prove every d in 2..=total + bottom { total % d != 0 or bottom % d != 0 } by {
+    if total % d == 0 and bottom % d == 0 {
+      prove bottom == bottom / d * d and total == total / d * d
+      is_multiple(times * top, d, total / d - whole * (bottom / d))
+      is_multiple(bottom * top, d, bottom / d * top)
+      divides_rest(times, bottom, top, d)
+      is_multiple(bottom * factor, d, bottom / d * factor)
+      prove d <= bottom <= bottom * factor
+    }
+  }
+}
