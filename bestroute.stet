@@ -14,7 +14,7 @@ import ./src/network { Network, best_between, is_valid_graph, prepend }
 import ./src/problem
 import ./src/rate as rates { order_is_transitive }
 import ./src/sweep as sweeping
-import ./src/tree { no_route_undercuts }
+import ./src/tree { has_best_parents, no_route_undercuts, stays_best }
 
 pub type Problem = problem.Problem
 pub type Amount = rates.Amount
@@ -154,7 +154,13 @@ pub fn Atlas.swaps(self) -> [Swap] { @history.swaps }
 // The best tree at a rate, as the last edge of each node's route. That's none for the source, and
 // for a node that can't be reached.
 pub fn Atlas.tree_at(self, rate: Rate) -> List<Int?> fails Problem {
+  claim succeeds == @range().has(rate)
+  claim if succeeds {
+    result == @tree(rate) and @network.is_best_tree(result, rate)
+  }
+
   stage = @stage_at(rate)
+  proof best_in_stage(self, stage, rate)
   List.filled_by(@network.node_count(), node => @history.parent(node, stage)?.edge)
 }
 
@@ -250,6 +256,9 @@ pub type Line = line.Line
 spec fn Atlas.is_route(self, route: Route, destination: Int) -> Bool {
   @network.is_route(route.edges, destination) and @network.is_cost(route.edges, route.cost)
 }
+
+// What `tree_at` returns.
+spec fn Atlas.tree(self, rate: Rate) -> [Size?] { @history.trees[@history.stage_at(rate)].parents }
 
 // It's a route, and no other is cheaper at any rate in its interval.
 spec fn Atlas.wins(self, winner: Winner, destination: Int) -> Bool {

@@ -180,3 +180,21 @@ proof fn best_at_turning_points(
     faster_gains(own, network.line(winner), rate, high)
   }
 }
+
+proof fn best_in_stage(atlas: Atlas, stage: Int, rate: Rate) {
+  spec history = atlas.history
+
+  require 0 <= stage < history.trees.size
+  require rate.is_between(history.start(stage), history.start(stage + 1))
+
+  claim atlas.network.is_best_tree(history.trees[stage].parents, rate)
+
+  stays_best(
+    history.trees[stage],
+    atlas.network,
+    history.start(stage),
+    rate,
+    history.start(stage + 1),
+  )
+  has_best_parents(history.trees[stage], atlas.network, rate)
+}

@@ -145,3 +145,35 @@ pub spec fn Network.is_best(self, edges: [Int], to: Int, rate: Rate) -> Bool {
     if @is_route(rival, to) { @line(edges).at(rate) <= @line(rival).at(rate) }
   }
 }
+
+pub spec fn Network.start_of(self, edge: Int) -> Int { @links.get(edge)?.from else -1 }
+
+pub spec fn Network.end_of(self, edge: Int) -> Int { @links.get(edge)?.to else -1 }
+
+// The edges exist, and none is used twice.
+pub spec fn Network.is_simple(self, edges: [Int]) -> Bool {
+  edges.all_distinct(edge => edge) and every edge in edges { 0 <= edge < @links.size }
+}
+
+// Whether each of the edges is the one that a tree gives for the node at its end.
+pub spec fn Network.keeps_to(self, edges: [Int], tree: [Size?]) -> Bool {
+  every edge in edges { @is_in(edge, tree) }
+}
+
+pub spec fn Network.is_in(self, edge: Int, tree: [Size?]) -> Bool {
+  0 <= @end_of(edge) < tree.size and tree[@end_of(edge)] is some(parent) and parent == edge
+}
+
+pub spec fn Network.has_best_in(self, tree: [Size?], node: Int, rate: Rate) -> Bool {
+  any edges: List<Int> {
+    @is_route(edges, node) and @keeps_to(edges, tree) and @is_best(edges, node, rate)
+  }
+}
+
+// Following a tree's edges back from any node that can be reached gives a best route to it. The
+// source and the other nodes have no edge.
+pub spec fn Network.is_best_tree(self, tree: [Size?], rate: Rate) -> Bool {
+  tree.size == @outgoing.size and tree[@source] is none and every node, parent in tree {
+    if @reaches(node) { @has_best_in(tree, node, rate) } else { parent is none }
+  }
+}

@@ -2,7 +2,7 @@
 part proofs/tree
 
 import ./cost { Cost }
-import ./line { Line }
+import ./line { Line, cheap_between }
 import ./network { Link, Network }
 import ./rate { Rate }
 
@@ -11,6 +11,8 @@ pub type Tree {
   pub readonly costs: List<Cost?>,
   // The last edge of each node's route.
   pub readonly parents: List<Size?>,
+  // All the edges of each node's route, for claims. It takes no memory.
+  pub readonly routes: ProofOnly<List<List<Int>>>,
 }
 
 // An edge that would give the node at its end a better route. The least offer is taken first, so
@@ -26,6 +28,7 @@ pub fn Tree.new(network: Network, rate: Rate) -> Tree {
   var tree = Tree {
     costs: List.filled(network.node_count(), none),
     parents: List.filled(network.node_count(), none),
+    routes: proof_only(range_list(0, network.node_count()).map(_ => no_edges())),
   }
 
   tree.costs[network.source] = Cost {}
@@ -59,6 +62,7 @@ pub fn Tree.settle(edit self, network: Network, edges: [Size], rate: Rate) -> Li
     spec before = self
     @costs[node] = cost
     @parents[node] = offer.edge
+    @routes = proof_only(@routes.with_item_at(node, @route_by(network, offer.edge)))
     proof keeps_catching_up(before, self, network, offer.edge, rate)
     proof keeps_only_faster(old self, before, self, network, offer.edge, rate)
     @add_offers(network, network.outgoing[node], rate, edit offers)
@@ -127,6 +131,17 @@ pub spec fn Tree.line(self, node: Int) -> Line {
 // The cost of going to an edge's start in the tree, and then along that edge.
 pub spec fn Tree.line_by(self, link: Link) -> Line { @line(link.from).plus(link.cost.line()) }
 
+pub spec fn Tree.route(self, node: Int) -> [Int] {
+  if 0 <= node < @routes.size { @routes[node] } else { [] }
+}
+
+// The route to an edge's start, followed by that edge.
+pub spec fn Tree.route_by(self, network: Network, edge: Int) -> [Int] {
+  @route(network.start_of(edge)) + [edge]
+}
+
+spec fn no_edges() -> List<Int> { [] }
+
 pub spec fn Tree.is_improved_by(self, link: Link, rate: Rate) -> Bool {
   @has(link.from) and (not @has(link.to) or @line_by(link).beats(@line(link.to), rate))
 }
@@ -153,7 +168,10 @@ pub spec fn Tree.is_settled(self, network: Network, rate: Rate) -> Bool {
 pub spec fn Tree.is_joined(self, network: Network) -> Bool {
   @costs.size == network.outgoing.size
     and @parents.size == @costs.size
+    and @routes.size == @costs.size
     and @costs[network.source] == Cost {}
+    and @parents[network.source] is none
+    and @route(network.source).size == 0
     and every node, parent in @parents {
       match parent {
         some(edge) => network.links.get(edge) is some(link)
@@ -165,10 +183,13 @@ pub spec fn Tree.is_joined(self, network: Network) -> Bool {
     }
 }
 
-// Each node costs what its parent edge and the node before it add up to.
+// Each node's cost and route are those of the node before it, plus its parent edge. So there's no
+// cycle, since routes get shorter toward the source.
 pub spec fn Tree.adds_up(self, network: Network) -> Bool {
   @is_joined(network) and every node, parent in @parents {
-    if parent is some(edge) { @line(node) == @line_by(network.links[edge]) }
+    if parent is some(edge) {
+      @line(node) == @line_by(network.links[edge]) and @route(node) == @route_by(network, edge)
+    }
   }
 }
 
@@ -176,7 +197,9 @@ pub spec fn Tree.differs_only_at(self, before: Tree, nodes: [Size]) -> Bool {
   @costs.size == before.costs.size
     and @parents.size == before.parents.size
     and (every node, cost in @costs { cost == before.costs[node] or nodes.has(node) })
-    and every node, parent in @parents { parent == before.parents[node] or nodes.has(node) }
+    and (every node, parent in @parents { parent == before.parents[node] or nodes.has(node) })
+    and @routes.size == before.routes.size
+    and every node, route in @routes { route == before.routes[node] or nodes.has(node) }
 }
 
 // The same nodes are reached, for the same total at this rate, and none takes longer.
