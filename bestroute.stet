@@ -8,7 +8,7 @@ pub module
 part proofs/bestroute
 
 import ./src/cost
-import ./src/history { History }
+import ./src/history { History, rise_inside }
 import ./src/line { faster_gains }
 import ./src/network { Network, best_between, is_valid_graph, prepend }
 import ./src/problem
@@ -145,7 +145,11 @@ pub fn Atlas.range(self) -> Interval { @history.range }
 
 // The rates at which the route to some node changes, in rising order. All are strictly inside the
 // range.
-pub fn Atlas.breakpoints(self) -> [Rate] { @history.breakpoints }
+pub fn Atlas.breakpoints(self) -> [Rate] {
+  claim rise_inside(result, @range())
+
+  @history.breakpoints
+}
 
 // The changes that turn the tree at the low end of the range into the one at the high end, in
 // order. Several may share a rate, and each leaves a tree that's best at that rate.

@@ -4,7 +4,7 @@
 part proofs/history
 
 import ./network { Network }
-import ./rate { Interval, Rate }
+import ./rate { Interval, Rate, order_is_transitive }
 import ./tree { Tree }
 
 // At this rate, the route to a node stops arriving by one edge, and starts arriving by another.
@@ -27,8 +27,9 @@ pub type History {
 }
   claim @trees.size == @breakpoints.size + 1
   claim every tree in @trees { tree.parents.size == @arrivals.size }
-  claim every arrivals in @arrivals { arrivals.all(arrival => arrival.stage < @trees.size) }
-  claim every node, arrivals in @arrivals { agrees(arrivals, node, @trees) }
+  claim every node, arrivals in @arrivals { records(arrivals, node, @trees) }
+  claim rise_inside(@breakpoints, @range)
+  claim every at, rate in @breakpoints { @trees[at + 1].speeds_up(@trees[at], rate) }
 
 // A history with one stage.
 pub fn History.new(range: Interval, tree: Tree) -> History {
@@ -45,23 +46,35 @@ pub fn History.new(range: Interval, tree: Tree) -> History {
 // Starts a new stage, given its tree and every node whose route differs from the stage before.
 pub fn History.add_stage(edit self, rate: Rate, tree: Tree, improved: [Size]) {
   proved require tree.differs_only_at(@trees[@trees.size - 1], improved)
+  proved require tree.speeds_up(@trees[@trees.size - 1], rate)
+  proved require @start(@trees.size - 1).is_below(rate), rate.is_below(@range.high)
 
   claim @range == old @range
   claim @breakpoints == old @breakpoints + [rate] and @trees == old @trees + [tree]
 
+  proof rise_further(@breakpoints, @range, rate)
   @breakpoints.push(rate)
   for at, node in improved {
+    invariant @arrivals.size == tree.parents.size
     invariant every each, arrivals in @arrivals {
-      improved[at..].has(each) or edge_before(arrivals, arrivals.size) == tree.parents[each]
+      records(arrivals, each, if improved[..at].has(each) { @trees + [tree] } else { @trees })
     }
 
     old_edge = @arrivals[node].last()?.edge else panic("the same nodes are reached at every rate")
     new_edge = tree.parents[node] else panic("an improved node has a route")
 
+    proof ends_with_last_tree(@arrivals[node], node, @trees)
+    proof ends_with_last_tree(@arrivals[node], node, @trees + [tree])
+    proof records_stage(@arrivals[node], node, @trees, tree)
+
     // The edge is the same if only an earlier part of the route changed.
     if old_edge == new_edge { continue }
     @swaps.push(Swap { rate, node, old_edge, new_edge })
     @arrivals[node].push(Arrival { stage: @breakpoints.size, edge: new_edge })
+  }
+
+  prove every node, arrivals in @arrivals { records(arrivals, node, @trees + [tree]) } by {
+    records_stage(arrivals, node, @trees, tree)
   }
 
   @trees = proof_only(@trees + [tree])
@@ -95,8 +108,14 @@ pub fn History.parent(self, node: Size, stage: Size) -> Parent? {
     @trees[stage].parents[node] is none
   }
 
+  // The edge really changes after that stage.
+  claim if result is some(found) and found.last_stage < @last_stage() {
+    @trees[found.last_stage + 1].parents[node] != found.edge
+  }
+
   arrivals = @arrivals[node]
   past = arrivals.partition_point(arrival => arrival.stage <= stage)
+  proof found_at(arrivals, node, @trees, past, stage)
   if past == 0 { return none }
   last_stage = if past < arrivals.size { arrivals[past].stage - 1 } else { @last_stage() }
   Parent { edge: arrivals[past - 1].edge, last_stage }
@@ -108,20 +127,26 @@ pub spec fn History.start(self, stage: Int) -> Rate {
   if stage <= 0 { @range.low } else { @breakpoints.get(stage - 1) else @range.high }
 }
 
-// The stages are in order, and each one's tree is the best at both of its ends.
+// Each rate is above those before it, and none is at an end of the range or beyond.
+pub spec fn rise_inside(rates: [Rate], range: Interval) -> Bool {
+  every at, rate in rates {
+    range.low.is_below(rate)
+      and rate.is_below(range.high)
+      and every earlier in 0..at { rates[earlier].is_below(rate) }
+  }
+}
+
+// Each stage's tree is the best at both of its ends, and has the fastest such routes at its start.
 pub spec fn History.is_right(self, network: Network) -> Bool {
   @is_right_so_far(network, @range.high) and @trees[@trees.size - 1].is_best(network, @range.high)
 }
 
 // The same, but the last stage hasn't ended yet.
 pub spec fn History.is_right_so_far(self, network: Network, now: Rate) -> Bool {
-  (every stage, tree in @trees {
+  every stage, tree in @trees {
     tree.adds_up(network)
-      and tree.is_best(network, @start(stage))
+      and tree.is_settled(network, @start(stage))
       and (stage == @trees.size - 1 or tree.is_best(network, @start(stage + 1)))
       and @start(stage).is_at_most(now)
-  })
-    and every later in 0..@trees.size {
-      every stage in 0..later { @start(stage).is_at_most(@start(later)) }
-    }
+  }
 }

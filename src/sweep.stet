@@ -50,6 +50,8 @@ pub fn run(network: Network, range: Interval) -> History {
     spec schedule_before = schedule
     due = schedule.take_due(rate)
     improved = tree.settle(network, due, rate)
+    proof is_breakpoint(tree_before, tree, improved, rate)
+    proof order_is_transitive(rate, history.start(history.trees.size - 1), now)
     if not improved.is_empty() { history.add_stage(rate, tree, improved) }
 
     prove history.is_right_so_far(network, rate)
@@ -94,7 +96,7 @@ fn reschedule(edit schedule: Schedule, tree: Tree, network: Network, edges: [Siz
     if faster.is_cheaper(current, schedule.rate_of(edge)) {
       rate = break_even(faster, current)
       prove every now: Rate {
-        if tree.is_settled(network, now) { now.is_at_most(rate) }
+        if tree.is_settled(network, now) { now.is_below(rate) }
       } by {
         if rate.is_at_most(now) { faster_gains(faster.line(), current.line(), rate, now) }
       }

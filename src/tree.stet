@@ -47,6 +47,7 @@ pub fn Tree.settle(edit self, network: Network, edges: [Size], rate: Rate) -> Li
   claim @adds_up(network) and @is_settled(network, rate)
   claim @differs_only_at(old self, result)
   claim if (old self).is_best(network, rate) { @is_only_faster(old self, rate) }
+  claim every node in result { @is_better_at(node, old self, rate) }
 
   var offers = Heap<Offer>(), improved = List<Size>()
   @add_offers(network, edges, rate, edit offers)
@@ -55,6 +56,9 @@ pub fn Tree.settle(edit self, network: Network, edges: [Size], rate: Rate) -> Li
     invariant every edge, link in network.links {
       if @is_improved_by(link, rate) { has_offer(offers, edge) }
     }
+
+    invariant @differs_only_at(old self, improved)
+    invariant every node in improved { @is_better_at(node, old self, rate) }
 
     cost = @improvement(network, offer.edge, rate) else continue
     node = network.links[offer.edge].to
@@ -200,6 +204,25 @@ pub spec fn Tree.differs_only_at(self, before: Tree, nodes: [Size]) -> Bool {
     and (every node, parent in @parents { parent == before.parents[node] or nodes.has(node) })
     and @routes.size == before.routes.size
     and every node, route in @routes { route == before.routes[node] or nodes.has(node) }
+}
+
+pub spec fn Tree.is_better_at(self, node: Int, before: Tree, rate: Rate) -> Bool {
+  @has(node) and (not before.has(node) or @line(node).beats(before.line(node), rate))
+}
+
+pub spec fn Tree.is_faster_at(self, node: Int, before: Tree) -> Bool {
+  @line(node).time < before.line(node).time
+}
+
+// The change at a breakpoint: some routes get faster for the same total, and the rest are kept.
+pub spec fn Tree.speeds_up(self, before: Tree, rate: Rate) -> Bool {
+  opaque
+
+  @is_only_faster(before, rate)
+    and (any node in 0..@costs.size { @is_faster_at(node, before) })
+    and every node in 0..@costs.size {
+      @is_faster_at(node, before) or @route(node) == before.route(node)
+    }
 }
 
 // The same nodes are reached, for the same total at this rate, and none takes longer.

@@ -17,3 +17,82 @@ spec fn agrees(arrivals: [Arrival], node: Int, trees: [Tree]) -> Bool {
     }
   }
 }
+
+proof fn rise_further(rates: [Rate], range: Interval, rate: Rate) {
+  require rise_inside(rates, range)
+  require (rates.last() else range.low).is_below(rate), rate.is_below(range.high)
+
+  claim rise_inside(rates + [rate], range)
+
+  last = rates.last() else range.low
+  order_is_transitive(rate, range.low, last)
+  prove every each in rates { each.is_below(rate) } by { order_is_transitive(rate, each, last) }
+}
+
+// The node takes this edge in this stage, and didn't have it in the stage before.
+spec fn is_change(arrival: Arrival, node: Int, trees: [Tree]) -> Bool {
+  trees.get(arrival.stage) is some(tree)
+    and 0 <= node < tree.parents.size
+    and tree.parents[node] == arrival.edge
+    and if trees.get(arrival.stage - 1) is some(before) {
+      node < before.parents.size and before.parents[node] != arrival.edge
+    }
+}
+
+spec fn records(arrivals: [Arrival], node: Int, trees: [Tree]) -> Bool {
+  opaque
+
+  agrees(arrivals, node, trees) and every arrival in arrivals { is_change(arrival, node, trees) }
+}
+
+proof fn ends_with_last_tree(arrivals: [Arrival], node: Int, trees: [Tree]) {
+  require trees.size > 0
+
+  claim if records(arrivals, node, trees) {
+    edge_before(arrivals, arrivals.size) == trees[trees.size - 1].parents[node]
+  }
+
+  if records(arrivals, node, trees) { prove is_position(arrivals, arrivals.size, trees.size - 1) }
+}
+
+// A new stage needs an arrival just if the node's edge has changed.
+proof fn records_stage(arrivals: [Arrival], node: Int, trees: [Tree], tree: Tree) {
+  require 0 < trees.size <= Size.max_items(), 0 <= node < tree.parents.size
+
+  claim if records(arrivals, node, trees) {
+    if tree.parents[node] == trees[trees.size - 1].parents[node] {
+      records(arrivals, node, trees + [tree])
+    } else if tree.parents[node] is some(edge) {
+      records(arrivals + [Arrival { stage: trees.size, edge }], node, trees + [tree])
+    }
+  }
+
+  if records(arrivals, node, trees) {
+    ends_with_last_tree(arrivals, node, trees)
+    prove every arrival in arrivals { arrival.stage < trees.size }
+    prove every arrival in arrivals { is_change(arrival, node, trees + [tree]) }
+    if tree.parents[node] == trees[trees.size - 1].parents[node] {
+      prove agrees(arrivals, node, trees + [tree])
+    } else if tree.parents[node] is some(edge) {
+      arrival = Arrival { stage: trees.size, edge }
+      prove is_change(arrival, node, trees + [tree])
+      prove agrees(arrivals + [arrival], node, trees + [tree])
+    }
+  }
+}
+
+// What a search of a node's arrivals has found, if it ends after this many of them.
+proof fn found_at(arrivals: [Arrival], node: Int, trees: [Tree], past: Int, stage: Int) {
+  require records(arrivals, node, trees), is_position(arrivals, past, stage)
+  require 0 <= stage < trees.size
+
+  spec end = arrivals.get(past)?.stage else trees.size
+
+  claim stage < end <= trees.size
+  claim every each in stage..end { trees[each].parents[node] == edge_before(arrivals, past) }
+  claim end == trees.size or trees[end].parents[node] != edge_before(arrivals, past)
+
+  prove agrees(arrivals, node, trees)
+  prove past == arrivals.size or is_change(arrivals[past], node, trees)
+  prove every each in stage..end { is_position(arrivals, past, each) }
+}

@@ -13,17 +13,24 @@ spec fn is_due_from(schedule: Schedule, now: Rate) -> Bool {
   every edge in 0..schedule.size() { now.is_at_most(schedule.due(edge)) }
 }
 
-// The schedule has every edge, and nothing in it is in the past.
+// Each edge is due above this rate, or never.
+spec fn is_due_after(schedule: Schedule, now: Rate) -> Bool {
+  every edge in 0..schedule.size() {
+    now.is_below(schedule.due(edge)) or schedule.due(edge) == schedule.end
+  }
+}
+
+// The schedule has every edge, and all that it holds is still to come.
 spec fn is_ahead(schedule: Schedule, network: Network, now: Rate, end: Rate) -> Bool {
   schedule.size() >= network.links.size
     and schedule.end == end
     and now.is_at_most(end)
-    and is_due_from(schedule, now)
+    and is_due_after(schedule, now)
 }
 
 spec fn stays_ahead(before: Schedule, after: Schedule, tree: Tree, network: Network) -> Bool {
   after.end == before.end and after.size() == before.size() and every now: Rate {
-    if tree.is_settled(network, now) and is_due_from(before, now) { is_due_from(after, now) }
+    if tree.is_settled(network, now) and is_due_after(before, now) { is_due_after(after, now) }
   }
 }
 
@@ -56,4 +63,16 @@ proof fn stays_right(history: History, network: Network, now: Rate, later: Rate)
   require history.is_right_so_far(network, now), now.is_at_most(later)
 
   claim history.is_right_so_far(network, later)
+}
+
+proof fn is_breakpoint(before: Tree, after: Tree, improved: [Size], rate: Rate) {
+  require after.is_only_faster(before, rate), after.differs_only_at(before, improved)
+  require every node in improved { after.is_better_at(node, before, rate) }
+  require after.routes.size == after.costs.size
+
+  claim improved.is_empty() or after.speeds_up(before, rate)
+
+  prove every node in improved { after.is_faster_at(node, before) }
+
+  if improved.size > 0 { prove after.is_faster_at(improved[0], before) }
 }
