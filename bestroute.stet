@@ -9,12 +9,12 @@ part proofs/bestroute
 
 import ./src/cost
 import ./src/history { History, rise_inside }
-import ./src/line { faster_gains }
+import ./src/line { faster_gains, speed_has_a_price }
 import ./src/network { Network, best_between, is_valid_graph, prepend }
 import ./src/problem
-import ./src/rate as rates { order_is_transitive }
+import ./src/rate as rates { order_is_transitive, same_rates_are_equal }
 import ./src/sweep as sweeping
-import ./src/tree { has_best_parents, no_route_undercuts, stays_best }
+import ./src/tree { has_best_parents, no_route_undercuts, route_is_real, stays_best }
 
 pub type Problem = problem.Problem
 pub type Amount = rates.Amount
@@ -76,6 +76,15 @@ pub fn Atlas.routes_to(self, destination: Int) -> List<Winner> fails Problem {
     }
   }
 
+  // No interval is split where nothing changes, and no winner is listed for just one rate.
+  claim if succeeds {
+    every at in 1..result.size {
+      trades_money_for_time(result[at - 1].route, result[at].route)
+    }
+  }
+
+  claim if succeeds { result.all(winner => @is_wide(winner.rates)) }
+
   node = @network.checked_node(destination)
   var winners = List<Winner>(), stage: Size = 0
   while stage <= @history.last_stage() {
@@ -86,7 +95,18 @@ pub fn Atlas.routes_to(self, destination: Int) -> List<Winner> fails Problem {
       covers(winners, @range().low, @history.start(stage))
     }
 
+    invariant winners.all(winner => @is_wide(winner.rates))
+    invariant every at in 1..winners.size {
+      trades_money_for_time(winners[at - 1].route, winners[at].route)
+    }
+
+    invariant if winners.last() is some(last) and stage <= @history.last_stage() {
+      @is_replaced_in(last.route, node, stage)
+    }
+
     (route, last_stage) = @route_in(node, stage) else break
+    proof replaced_for_speed(self, route, node, last_stage)
+    proof spans_stages(self, stage, last_stage)
     proof wins_stages(self, route, node, stage, last_stage)
     interval = Interval { low: @history.start_of(stage), high: @history.start_of(last_stage + 1) }
     winners.push(Winner { rates: interval, route })
@@ -216,7 +236,9 @@ fn Atlas.route_in(self, destination: Size, stage: Size) -> (Route, Size)? {
   claim match result {
     some((route, last)) => @is_route(route, destination)
       and stage <= last <= @history.last_stage()
-      and every each in stage..=last { @history.trees[each].line(destination) == route.cost.line() }
+      and (every each in stage..=last { @is_route_in(route, destination, each) })
+      and (last == @history.last_stage()
+        or not @network.keeps_to(route.edges, @history.trees[last + 1].parents))
     none => not @network.reaches(destination)
   }
 
@@ -232,12 +254,21 @@ fn Atlas.route_in(self, destination: Size, stage: Size) -> (Route, Size)? {
       @history.trees[each].line(destination) == @history.trees[each].line(node).plus(cost.line())
     }
 
+    invariant every each in stage..=last_stage {
+      @history.trees[each].route(destination) == @history.trees[each].route(node) + edges.reversed()
+    }
+
+    invariant last_stage == @history.last_stage()
+      or not @network.keeps_to(edges, @history.trees[last_stage + 1].parents)
+
     parent = try @history.parent(node, stage)
     link = @network.links[parent.edge]
     prove every each in stage..=min(last_stage, parent.last_stage) {
       link.to == node
         and @history.trees[each].has(link.from)
         and @history.trees[each].line(node) == @history.trees[each].line_by(link)
+        and @history.trees[each].route(node)
+          == @history.trees[each].route(link.from) + [parent.edge]
     }
 
     proof prepend(@network, parent.edge, edges.reversed(), destination)
@@ -281,6 +312,15 @@ spec fn covers(winners: [Winner], low: Rate, high: Rate) -> Bool {
 
 spec fn tie(a: Route, b: Route, rate: Rate) -> Bool {
   a.cost.line().at(rate) == b.cost.line().at(rate)
+}
+
+spec fn trades_money_for_time(before: Route, after: Route) -> Bool {
+  after.cost.money > before.cost.money and after.cost.time < before.cost.time
+}
+
+// It has more than one rate, unless the range itself doesn't.
+spec fn Atlas.is_wide(self, rates: Interval) -> Bool {
+  rates.low.is_below(rates.high) or @range().low == @range().high
 }
 
 // The answer has just those rates in the range at which the route is best.

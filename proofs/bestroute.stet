@@ -198,3 +198,50 @@ proof fn best_in_stage(atlas: Atlas, stage: Int, rate: Rate) {
   )
   has_best_parents(history.trees[stage], atlas.network, rate)
 }
+
+// It's the route that a stage's tree has for the node.
+spec fn Atlas.is_route_in(self, route: Route, node: Int, stage: Int) -> Bool {
+  @history.trees.get(stage) is some(tree)
+    and tree.route(node) == route.edges
+    and tree.line(node) == route.cost.line()
+}
+
+// In this stage, the node's route takes more money and less time than this one.
+spec fn Atlas.is_replaced_in(self, route: Route, node: Int, stage: Int) -> Bool {
+  @history.trees.get(stage) is some(tree)
+    and tree.line(node).money > route.cost.money
+    and tree.line(node).time < route.cost.time
+}
+
+// A route only leaves the tree for a faster one.
+proof fn replaced_for_speed(atlas: Atlas, route: Route, node: Int, stage: Int) {
+  spec trees = atlas.history.trees
+
+  require atlas.is_route(route, node), atlas.is_route_in(route, node, stage)
+
+  claim if trees.get(stage + 1) is some(next)
+      and not atlas.network.keeps_to(route.edges, next.parents) {
+    atlas.is_replaced_in(route, node, stage + 1)
+  }
+
+  if trees.get(stage + 1) is some(next) and not atlas.network.keeps_to(route.edges, next.parents) {
+    rate = atlas.history.breakpoints[stage]
+    no_route_undercuts(next, atlas.network, rate, route.edges, node)
+    route_is_real(next, atlas.network, node)
+    prove next.speeds_up(trees[stage], rate)
+    prove next.is_faster_at(node, trees[stage])
+    speed_has_a_price(next.line(node), trees[stage].line(node), rate)
+  }
+}
+
+proof fn spans_stages(atlas: Atlas, first: Int, last: Int) {
+  spec history = atlas.history
+
+  require 0 <= first <= last < history.trees.size
+
+  claim history.start(first).is_at_most(history.start(last + 1))
+  claim history.start(first).is_below(history.start(last + 1))
+    or history.range.low == history.range.high
+
+  same_rates_are_equal(history.range.low, history.range.high)
+}

@@ -67,3 +67,10 @@ pub proof fn cheap_between(a: Line, b: Line, low: Rate, rate: Rate, high: Rate) 
   faster_gains(a, b, low, rate)
   faster_gains(b, a, rate, high)
 }
+
+// Of two lines that meet above a rate of 0, the faster one takes more money.
+pub proof fn speed_has_a_price(faster: Line, slower: Line, rate: Rate) {
+  require faster.time < slower.time, faster.at(rate) == slower.at(rate), rate.numerator > 0
+
+  claim faster.money > slower.money
+}
