@@ -14,7 +14,9 @@ import ./src/network { Network, best_between, is_valid_graph, prepend }
 import ./src/problem
 import ./src/rate as rates { order_is_transitive, same_rates_are_equal }
 import ./src/sweep as sweeping
-import ./src/tree { has_best_parents, no_route_undercuts, route_is_real, stays_best }
+import ./src/tree {
+  has_best_parents, no_route_beats, no_route_undercuts, route_is_real, stays_best,
+}
 
 pub type Problem = problem.Problem
 pub type Amount = rates.Amount
@@ -85,6 +87,8 @@ pub fn Atlas.routes_to(self, destination: Int) -> List<Winner> fails Problem {
 
   claim if succeeds { result.all(winner => @is_wide(winner.rates)) }
 
+  claim if succeeds { result.all(winner => @is_in_trees(winner)) }
+
   node = @network.checked_node(destination)
   var winners = List<Winner>(), stage: Size = 0
   while stage <= @history.last_stage() {
@@ -96,6 +100,7 @@ pub fn Atlas.routes_to(self, destination: Int) -> List<Winner> fails Problem {
     }
 
     invariant winners.all(winner => @is_wide(winner.rates))
+    invariant winners.all(winner => @is_in_trees(winner))
     invariant every at in 1..winners.size {
       trades_money_for_time(winners[at - 1].route, winners[at].route)
     }
@@ -109,6 +114,7 @@ pub fn Atlas.routes_to(self, destination: Int) -> List<Winner> fails Problem {
     proof spans_stages(self, stage, last_stage)
     proof wins_stages(self, route, node, stage, last_stage)
     interval = Interval { low: @history.start_of(stage), high: @history.start_of(last_stage + 1) }
+    proof stays_in_trees(self, Winner { rates: interval, route }, node, stage, last_stage)
     winners.push(Winner { rates: interval, route })
     stage = last_stage + 1
   }
@@ -128,10 +134,16 @@ pub fn Atlas.route_at(self, destination: Int, rate: Rate) -> Route? fails Proble
     }
   }
 
+  claim if succeeds and result is some(found) {
+    @network.keeps_to(found.edges, @tree(rate)) and @wins_ties(found, destination, rate)
+  }
+
   node = @network.checked_node(destination)
   stage = @stage_at(rate)
   (route, _) = try @route_in(node, stage)
   proof wins_stages(self, route, node, stage, stage)
+  proof is_in_tree(self, route, node, stage)
+  proof breaks_ties(self, route, node, stage, rate)
   route
 }
 
@@ -321,6 +333,30 @@ spec fn trades_money_for_time(before: Route, after: Route) -> Bool {
 // It has more than one rate, unless the range itself doesn't.
 spec fn Atlas.is_wide(self, rates: Interval) -> Bool {
   rates.low.is_below(rates.high) or @range().low == @range().high
+}
+
+// It's the route that `tree_at` and `route_at` give, until the next winner's interval starts.
+spec fn Atlas.is_in_trees(self, winner: Winner) -> Bool {
+  every rate: Rate {
+    if winner.rates.has(rate) and (rate != winner.rates.high or rate == @range().high) {
+      @network.keeps_to(winner.route.edges, @tree(rate))
+    }
+  }
+}
+
+// Of the routes that cost the same at this rate, it's the fastest, which wins just above. At the
+// top of a range it's the slowest, which wins just below.
+spec fn Atlas.wins_ties(self, route: Route, destination: Int, rate: Rate) -> Bool {
+  every rival: List<Int> {
+    if @network.is_route(rival, destination)
+        and @network.line(rival).at(rate) == route.cost.line().at(rate) {
+      if rate == @range().high and rate != @range().low {
+        route.cost.time >= @network.line(rival).time
+      } else {
+        route.cost.time <= @network.line(rival).time
+      }
+    }
+  }
 }
 
 // The answer has just those rates in the range at which the route is best.

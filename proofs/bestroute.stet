@@ -245,3 +245,87 @@ proof fn spans_stages(atlas: Atlas, first: Int, last: Int) {
 
   same_rates_are_equal(history.range.low, history.range.high)
 }
+
+proof fn is_in_tree(atlas: Atlas, route: Route, node: Int, stage: Int) {
+  require atlas.is_route(route, node), atlas.is_route_in(route, node, stage)
+
+  spec tree = atlas.history.trees[stage]
+
+  claim atlas.network.keeps_to(route.edges, tree.parents)
+
+  no_route_undercuts(tree, atlas.network, atlas.history.start(stage), route.edges, node)
+  route_is_real(tree, atlas.network, node)
+}
+
+// A rate has the same order among the stages' starts as its stage has among the stages.
+proof fn stages_are_in_order(atlas: Atlas, rate: Rate, stage: Int) {
+  spec history = atlas.history
+
+  require history.range.has(rate), 0 <= stage < history.trees.size
+
+  claim history.start(stage).is_at_most(rate) == (stage <= history.stage_at(rate))
+
+  found = history.stage_at(rate)
+  if stage <= found {
+    order_is_transitive(history.start(stage), history.start(found), rate)
+  } else {
+    order_is_transitive(history.start(found + 1), history.start(stage), rate)
+  }
+}
+
+proof fn stays_in_trees(atlas: Atlas, winner: Winner, node: Int, first: Int, last: Int) {
+  spec history = atlas.history
+
+  require 0 <= first <= last < history.trees.size, atlas.is_route(winner.route, node)
+  require winner.rates.low == history.start(first), winner.rates.high == history.start(last + 1)
+  require every stage in first..=last { atlas.is_route_in(winner.route, node, stage) }
+
+  claim atlas.is_in_trees(winner)
+
+  prove every rate: Rate {
+    if winner.rates.has(rate) and (rate != winner.rates.high or rate == history.range.high) {
+      atlas.network.keeps_to(winner.route.edges, atlas.tree(rate))
+    }
+  } by {
+    order_is_transitive(history.range.low, winner.rates.low, rate)
+    order_is_transitive(rate, winner.rates.high, history.range.high)
+    same_rates_are_equal(rate, winner.rates.high)
+    stages_are_in_order(atlas, rate, first)
+    if last + 1 < history.trees.size { stages_are_in_order(atlas, rate, last + 1) }
+    is_in_tree(atlas, winner.route, node, history.stage_at(rate))
+  }
+}
+
+// A route that tied with a stage's winner, and shouldn't lose to it, would be better at one end of
+// the stage.
+proof fn breaks_ties(atlas: Atlas, route: Route, node: Int, stage: Int, rate: Rate) {
+  spec history = atlas.history
+  spec network = atlas.network
+
+  require history.range.has(rate), stage == history.stage_at(rate)
+  require atlas.is_route_in(route, node, stage)
+
+  claim atlas.wins_ties(route, node, rate)
+
+  tree = history.trees[stage]
+  low = history.start(stage)
+  high = history.start(stage + 1)
+  own = route.cost.line()
+  same_rates_are_equal(rate, history.range.high)
+  same_rates_are_equal(history.range.low, history.range.high)
+  spans_stages(atlas, stage, stage)
+  prove every rival: List<Int> {
+    if network.is_route(rival, node) and network.line(rival).at(rate) == own.at(rate) {
+      if rate == history.range.high and rate != history.range.low {
+        own.time >= network.line(rival).time
+      } else {
+        own.time <= network.line(rival).time
+      }
+    }
+  } by {
+    no_route_beats(tree, network, low, rival, node)
+    no_route_undercuts(tree, network, high, rival, node)
+    faster_gains(own, network.line(rival), low, rate)
+    faster_gains(network.line(rival), own, rate, high)
+  }
+}

@@ -85,6 +85,8 @@ pub fn History.stage_at(self, rate: Rate) -> Size {
   claim result < @trees.size
   claim if @range.has(rate) { rate.is_between(@start(result), @start(result + 1)) }
 
+  claim result == @last_stage() or rate.is_below(@start(result + 1))
+
   @breakpoints.partition_point(breakpoint => not rate.is_below(breakpoint))
 }
 

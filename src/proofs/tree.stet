@@ -184,3 +184,18 @@ pub proof fn stays_best(tree: Tree, network: Network, low: Rate, rate: Rate, hig
     }
   }
 }
+
+// If no edge improves a tree, then no route does.
+pub proof fn no_route_beats(tree: Tree, network: Network, rate: Rate, route: [Int], to: Int) {
+  require tree.is_joined(network), tree.is_settled(network, rate)
+
+  claim if network.is_route(route, to) {
+    tree.has(to) and not network.line(route).beats(tree.line(to), rate)
+  }
+
+  if route.last() is some(last) and network.links.get(last) is some(link) {
+    no_route_beats(tree, network, rate, route[..route.size - 1], link.from)
+    prove network.line(route) == network.line(route[..route.size - 1]).plus(link.cost.line())
+    prove not tree.is_improved_by(link, rate)
+  }
+}
