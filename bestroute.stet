@@ -15,7 +15,7 @@ import ./src/problem
 import ./src/rate as rates { order_is_transitive, same_rates_are_equal }
 import ./src/sweep as sweeping
 import ./src/tree {
-  has_best_parents, no_route_beats, no_route_undercuts, route_is_real, stays_best,
+  has_best_parents, has_best_route, no_route_beats, no_route_undercuts, route_is_real, stays_best,
 }
 
 pub type Problem = problem.Problem
@@ -179,6 +179,13 @@ pub fn Atlas.range(self) -> Interval { @history.range }
 // range.
 pub fn Atlas.breakpoints(self) -> [Rate] {
   claim rise_inside(result, @range())
+  claim every rate: Rate { result.has(rate) == @is_breakpoint(rate) } by {
+    if @history.breakpoints.find(rate) is some(at) {
+      breakpoint_is_real(self, at)
+    } else {
+      no_breakpoint_is_missed(self, rate)
+    }
+  }
 
   @history.breakpoints
 }
@@ -357,6 +364,14 @@ spec fn Atlas.wins_ties(self, route: Route, destination: Int, rate: Rate) -> Boo
       }
     }
   }
+}
+
+// It's strictly inside the range, and at it some node has two best routes that take different
+// times.
+spec fn Atlas.is_breakpoint(self, rate: Rate) -> Bool {
+  @range().low.is_below(rate)
+    and rate.is_below(@range().high)
+    and any node in 0..@network.node_count() { @network.changes_winner(node, rate) }
 }
 
 // The answer has just those rates in the range at which the route is best.

@@ -329,3 +329,81 @@ proof fn breaks_ties(atlas: Atlas, route: Route, node: Int, stage: Int, rate: Ra
     faster_gains(network.line(rival), own, rate, high)
   }
 }
+
+// A node that's faster after a breakpoint has a best route there in each of the two trees.
+proof fn speeds_up_at(atlas: Atlas, at: Int, node: Int) {
+  spec history = atlas.history
+
+  require 0 <= at < history.breakpoints.size, 0 <= node < atlas.network.node_count()
+  require history.trees[at + 1].is_faster_at(node, history.trees[at])
+
+  claim atlas.network.changes_winner(node, history.breakpoints[at])
+
+  rate = history.breakpoints[at]
+  has_best_route(history.trees[at], atlas.network, rate, node)
+  has_best_route(history.trees[at + 1], atlas.network, rate, node)
+  route_is_real(history.trees[at], atlas.network, node)
+  route_is_real(history.trees[at + 1], atlas.network, node)
+}
+
+proof fn breakpoint_is_real(atlas: Atlas, at: Int) {
+  spec history = atlas.history
+
+  require 0 <= at < history.breakpoints.size
+
+  claim atlas.is_breakpoint(history.breakpoints[at])
+
+  prove history.trees[at + 1].speeds_up(history.trees[at], history.breakpoints[at])
+  prove every node in 0..atlas.network.node_count() {
+    if history.trees[at + 1].is_faster_at(node, history.trees[at]) {
+      atlas.network.changes_winner(node, history.breakpoints[at])
+    }
+  } by {
+    speeds_up_at(atlas, at, node)
+  }
+}
+
+// Inside a stage, a best route that was faster or slower than the tree's would undercut it at one
+// of the stage's ends.
+proof fn one_speed_inside(atlas: Atlas, stage: Int, rate: Rate, node: Int) {
+  spec history = atlas.history
+  spec network = atlas.network
+  spec low = history.start(stage)
+  spec high = history.start(stage + 1)
+
+  require 0 <= stage < history.trees.size, low.is_below(rate), rate.is_below(high)
+
+  claim not network.changes_winner(node, rate)
+
+  tree = history.trees[stage]
+  prove every edges: List<Int> {
+    if network.is_route(edges, node) and network.is_best(edges, node, rate) {
+      network.line(edges).time == tree.line(node).time
+    }
+  } by {
+    no_route_undercuts(tree, network, low, edges, node)
+    no_route_undercuts(tree, network, high, edges, node)
+    route_is_real(tree, network, node)
+    prove network.line(edges).at(rate) <= tree.line(node).at(rate)
+    faster_gains(tree.line(node), network.line(edges), low, rate)
+    faster_gains(network.line(edges), tree.line(node), rate, high)
+  }
+}
+
+proof fn no_breakpoint_is_missed(atlas: Atlas, rate: Rate) {
+  spec history = atlas.history
+
+  require not history.breakpoints.has(rate)
+
+  claim not atlas.is_breakpoint(rate)
+
+  if history.range.low.is_below(rate) and rate.is_below(history.range.high) {
+    stage = history.stage_at(rate)
+    same_rates_are_equal(history.start(stage), rate)
+    prove every node in 0..atlas.network.node_count() {
+      not atlas.network.changes_winner(node, rate)
+    } by {
+      one_speed_inside(atlas, stage, rate, node)
+    }
+  }
+}

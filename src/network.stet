@@ -146,6 +146,17 @@ pub spec fn Network.is_best(self, edges: [Int], to: Int, rate: Rate) -> Bool {
   }
 }
 
+// Whether a faster route to a node draws level with a slower one at this rate, and both are best.
+pub spec fn Network.changes_winner(self, to: Int, rate: Rate) -> Bool {
+  any slower: List<Int> {
+    @is_route(slower, to) and @is_best(slower, to, rate) and any faster: List<Int> {
+      @is_route(faster, to)
+        and @is_best(faster, to, rate)
+        and @line(faster).time < @line(slower).time
+    }
+  }
+}
+
 pub spec fn Network.start_of(self, edge: Int) -> Int { @links.get(edge)?.from else -1 }
 
 pub spec fn Network.end_of(self, edge: Int) -> Int { @links.get(edge)?.to else -1 }
