@@ -8,11 +8,12 @@ pub module
 part proofs/bestroute
 
 import ./src/cost
-import ./src/history { History, rise_inside }
+import ./src/history { History, are_at, rise_inside, stages_are_in_order, swaps_lead_to }
 import ./src/line { faster_gains, speed_has_a_price }
 import ./src/network { Network, best_between, is_valid_graph, prepend }
 import ./src/problem
 import ./src/rate as rates { order_is_transitive, same_rates_are_equal }
+import ./src/swap as swapping { after_swaps, are_in_turn, swaps_up_to }
 import ./src/sweep as sweeping
 import ./src/tree {
   has_best_parents, has_best_route, no_route_beats, no_route_undercuts, route_is_real, stays_best,
@@ -26,7 +27,7 @@ pub type Interval = rates.Interval
 pub type Cost = cost.Cost
 pub type Fraction = cost.Fraction
 pub type Edge = network.Edge
-pub type Swap = history.Swap
+pub type Swap = swapping.Swap
 
 // The numbers of a route's edges, from the source on, and their total cost.
 pub data Route { edges: List<Int>, cost: Cost }
@@ -192,7 +193,20 @@ pub fn Atlas.breakpoints(self) -> [Rate] {
 
 // The changes that turn the tree at the low end of the range into the one at the high end, in
 // order. Several may share a rate, and each leaves a tree that's best at that rate.
-pub fn Atlas.swaps(self) -> [Swap] { @history.swaps }
+pub fn Atlas.swaps(self) -> [Swap] {
+  spec first = @tree(@range().low)
+
+  claim are_in_turn(first, result) and are_at(result, @breakpoints())
+  claim every rate: Rate {
+    if @range().has(rate) { after_swaps(first, swaps_up_to(result, rate)) == @tree(rate) }
+  } by {
+    swaps_lead_to(@history, rate)
+  }
+
+  proof swaps_lead_to(@history, @range().low)
+  prove @history.stage_at(@range().low) == 0
+  @history.swaps
+}
 
 // The best tree at a rate, as the last edge of each node's route. That's none for the source, and
 // for a node that can't be reached.
@@ -312,7 +326,7 @@ spec fn Atlas.is_route(self, route: Route, destination: Int) -> Bool {
 }
 
 // What `tree_at` returns.
-spec fn Atlas.tree(self, rate: Rate) -> [Size?] { @history.trees[@history.stage_at(rate)].parents }
+spec fn Atlas.tree(self, rate: Rate) -> [Int?] { @history.trees[@history.stage_at(rate)].parents }
 
 // It's a route, and no other is cheaper at any rate in its interval.
 spec fn Atlas.wins(self, winner: Winner, destination: Int) -> Bool {

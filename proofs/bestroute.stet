@@ -257,22 +257,6 @@ proof fn is_in_tree(atlas: Atlas, route: Route, node: Int, stage: Int) {
   route_is_real(tree, atlas.network, node)
 }
 
-// A rate has the same order among the stages' starts as its stage has among the stages.
-proof fn stages_are_in_order(atlas: Atlas, rate: Rate, stage: Int) {
-  spec history = atlas.history
-
-  require history.range.has(rate), 0 <= stage < history.trees.size
-
-  claim history.start(stage).is_at_most(rate) == (stage <= history.stage_at(rate))
-
-  found = history.stage_at(rate)
-  if stage <= found {
-    order_is_transitive(history.start(stage), history.start(found), rate)
-  } else {
-    order_is_transitive(history.start(found + 1), history.start(stage), rate)
-  }
-}
-
 proof fn stays_in_trees(atlas: Atlas, winner: Winner, node: Int, first: Int, last: Int) {
   spec history = atlas.history
 
@@ -290,8 +274,8 @@ proof fn stays_in_trees(atlas: Atlas, winner: Winner, node: Int, first: Int, las
     order_is_transitive(history.range.low, winner.rates.low, rate)
     order_is_transitive(rate, winner.rates.high, history.range.high)
     same_rates_are_equal(rate, winner.rates.high)
-    stages_are_in_order(atlas, rate, first)
-    if last + 1 < history.trees.size { stages_are_in_order(atlas, rate, last + 1) }
+    stages_are_in_order(history, rate, first)
+    if last + 1 < history.trees.size { stages_are_in_order(history, rate, last + 1) }
     is_in_tree(atlas, winner.route, node, history.stage_at(rate))
   }
 }

@@ -5,10 +5,10 @@ part proofs/history
 
 import ./network { Network }
 import ./rate { Interval, Rate, order_is_transitive }
+import ./swap as swapping {
+  Swap, after_swaps, are_in_turn, later_swaps_wait, swaps_up_to, takes_its_turn,
+}
 import ./tree { Tree }
-
-// At this rate, the route to a node stops arriving by one edge, and starts arriving by another.
-pub data Swap { rate: Rate, node: Int, old_edge: Int, new_edge: Int }
 
 // From this stage on, a node's route arrives by this edge.
 type Arrival { stage: Size, edge: Size }
@@ -30,6 +30,8 @@ pub type History {
   claim every node, arrivals in @arrivals { records(arrivals, node, @trees) }
   claim rise_inside(@breakpoints, @range)
   claim every at, rate in @breakpoints { @trees[at + 1].speeds_up(@trees[at], rate) }
+  claim are_in_turn(@trees[0].parents, @swaps)
+  claim lead_through(@swaps, @trees, @range.low, @breakpoints)
 
 // A history with one stage.
 pub fn History.new(range: Interval, tree: Tree) -> History {
@@ -47,18 +49,27 @@ pub fn History.new(range: Interval, tree: Tree) -> History {
 pub fn History.add_stage(edit self, rate: Rate, tree: Tree, improved: [Size]) {
   proved require tree.differs_only_at(@trees[@trees.size - 1], improved)
   proved require tree.speeds_up(@trees[@trees.size - 1], rate)
+  proved require tree.parents != @trees[@trees.size - 1].parents
   proved require @start(@trees.size - 1).is_below(rate), rate.is_below(@range.high)
 
   claim @range == old @range
   claim @breakpoints == old @breakpoints + [rate] and @trees == old @trees + [tree]
 
   proof rise_further(@breakpoints, @range, rate)
+  proof all_are_past(self, rate)
+  spec first = @trees[0].parents
+  spec before = @trees[@trees.size - 1].parents
+  spec var added: List<Swap> = []
   @breakpoints.push(rate)
   for at, node in improved {
     invariant @arrivals.size == tree.parents.size
     invariant every each, arrivals in @arrivals {
       records(arrivals, each, if improved[..at].has(each) { @trees + [tree] } else { @trees })
     }
+
+    invariant @swaps == old @swaps + added and are_in_turn(first, @swaps)
+    invariant every swap in added { swap.rate == rate and improved[..at].has(swap.node) }
+    invariant is_mix(after_swaps(first, @swaps), before, tree.parents, improved[..at])
 
     old_edge = @arrivals[node].last()?.edge else panic("the same nodes are reached at every rate")
     new_edge = tree.parents[node] else panic("an improved node has a route")
@@ -69,7 +80,11 @@ pub fn History.add_stage(edit self, rate: Rate, tree: Tree, improved: [Size]) {
 
     // The edge is the same if only an earlier part of the route changed.
     if old_edge == new_edge { continue }
-    @swaps.push(Swap { rate, node, old_edge, new_edge })
+    swap = Swap { rate, node, old_edge, new_edge }
+    prove not improved[..at].has(node)
+    proof takes_its_turn(first, @swaps, swap)
+    spec added = added + [swap]
+    @swaps.push(swap)
     @arrivals[node].push(Arrival { stage: @breakpoints.size, edge: new_edge })
   }
 
@@ -77,6 +92,8 @@ pub fn History.add_stage(edit self, rate: Rate, tree: Tree, improved: [Size]) {
     records_stage(arrivals, node, @trees, tree)
   }
 
+  prove after_swaps(first, @swaps) == tree.parents
+  proof lead_further(old self, added, tree, rate)
   @trees = proof_only(@trees + [tree])
 }
 
@@ -127,6 +144,19 @@ pub fn History.parent(self, node: Size, stage: Size) -> Parent? {
 
 pub spec fn History.start(self, stage: Int) -> Rate {
   if stage <= 0 { @range.low } else { @breakpoints.get(stage - 1) else @range.high }
+}
+
+// It has the later tree's edges at these nodes, and the earlier one's at the rest.
+pub spec fn is_mix(tree: [Int?], earlier: [Int?], later: [Int?], nodes: [Size]) -> Bool {
+  tree.size == earlier.size and tree.size == later.size and every node, parent in tree {
+    parent == if nodes.has(node) { later[node] } else { earlier[node] }
+  }
+}
+
+// The swaps are at the breakpoints and nowhere else, and each of those has one.
+pub spec fn are_at(swaps: [Swap], breakpoints: [Rate]) -> Bool {
+  (every swap in swaps { breakpoints.has(swap.rate) })
+    and every rate in breakpoints { swaps.any(swap => swap.rate == rate) }
 }
 
 // Each rate is above those before it, and none is at an end of the range or beyond.

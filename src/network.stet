@@ -167,15 +167,15 @@ pub spec fn Network.is_simple(self, edges: [Int]) -> Bool {
 }
 
 // Whether each of the edges is the one that a tree gives for the node at its end.
-pub spec fn Network.keeps_to(self, edges: [Int], tree: [Size?]) -> Bool {
+pub spec fn Network.keeps_to(self, edges: [Int], tree: [Int?]) -> Bool {
   every edge in edges { @is_in(edge, tree) }
 }
 
-pub spec fn Network.is_in(self, edge: Int, tree: [Size?]) -> Bool {
+pub spec fn Network.is_in(self, edge: Int, tree: [Int?]) -> Bool {
   0 <= @end_of(edge) < tree.size and tree[@end_of(edge)] is some(parent) and parent == edge
 }
 
-pub spec fn Network.has_best_in(self, tree: [Size?], node: Int, rate: Rate) -> Bool {
+pub spec fn Network.has_best_in(self, tree: [Int?], node: Int, rate: Rate) -> Bool {
   any edges: List<Int> {
     @is_route(edges, node) and @keeps_to(edges, tree) and @is_best(edges, node, rate)
   }
@@ -183,7 +183,7 @@ pub spec fn Network.has_best_in(self, tree: [Size?], node: Int, rate: Rate) -> B
 
 // Following a tree's edges back from any node that can be reached gives a best route to it. The
 // source and the other nodes have no edge.
-pub spec fn Network.is_best_tree(self, tree: [Size?], rate: Rate) -> Bool {
+pub spec fn Network.is_best_tree(self, tree: [Int?], rate: Rate) -> Bool {
   tree.size == @outgoing.size and tree[@source] is none and every node, parent in tree {
     if @reaches(node) { @has_best_in(tree, node, rate) } else { parent is none }
   }

@@ -15,7 +15,7 @@ import ./line { faster_gains }
 import ./network { Link, Network }
 import ./rate { Interval, Rate, order_is_transitive }
 import ./schedule { Schedule }
-import ./tree { Tree }
+import ./tree { Tree, same_edges_same_cost }
 
 pub fn run(network: Network, range: Interval) -> History {
   claim result.range == range and result.is_right(network)
@@ -50,7 +50,7 @@ pub fn run(network: Network, range: Interval) -> History {
     spec schedule_before = schedule
     due = schedule.take_due(rate)
     improved = tree.settle(network, due, rate)
-    proof is_breakpoint(tree_before, tree, improved, rate)
+    proof is_breakpoint(tree_before, tree, network, improved, rate)
     proof order_is_transitive(rate, history.start(history.trees.size - 1), now)
     if not improved.is_empty() { history.add_stage(rate, tree, improved) }
 

@@ -96,3 +96,94 @@ proof fn found_at(arrivals: [Arrival], node: Int, trees: [Tree], past: Int, stag
   prove past == arrivals.size or is_change(arrivals[past], node, trees)
   prove every each in stage..end { is_position(arrivals, past, each) }
 }
+
+// The swaps up to each stage's start turn the first tree into that stage's.
+spec fn lead_through(swaps: [Swap], trees: [Tree], low: Rate, breakpoints: [Rate]) -> Bool {
+  opaque
+
+  are_at(swaps, breakpoints) and every stage, tree in trees {
+    after_swaps(trees[0].parents, swaps_up_to(swaps, breakpoints.get(stage - 1) else low))
+      == tree.parents
+  }
+}
+
+proof fn all_are_past(history: History, rate: Rate) {
+  spec last = history.trees.size - 1
+
+  require history.start(last).is_below(rate)
+
+  claim every stage in 0..=last { history.start(stage).is_below(rate) }
+  claim every swap in history.swaps { swap.rate.is_below(rate) }
+  claim after_swaps(history.trees[0].parents, history.swaps) == history.trees[last].parents
+
+  prove every stage in 0..=last { history.start(stage).is_below(rate) } by {
+    order_is_transitive(rate, history.start(stage), history.start(last))
+  }
+
+  prove are_at(history.swaps, history.breakpoints)
+  prove every each in history.breakpoints { each.is_at_most(history.start(last)) }
+  prove every swap in history.swaps { swap.rate.is_at_most(history.start(last)) }
+  prove every swap in history.swaps { swap.rate.is_below(rate) } by {
+    order_is_transitive(rate, swap.rate, history.start(last))
+  }
+
+  prove swaps_up_to(history.swaps, history.start(last)) == history.swaps
+}
+
+proof fn lead_further(history: History, added: [Swap], tree: Tree, rate: Rate) {
+  spec first = history.trees[0].parents
+  spec swaps = history.swaps + added
+
+  require history.start(history.trees.size - 1).is_below(rate)
+  require added.size > 0, every swap in added { swap.rate == rate }
+  require after_swaps(first, swaps) == tree.parents
+
+  claim lead_through(swaps, history.trees + [tree], history.range.low, history.breakpoints + [rate])
+
+  all_are_past(history, rate)
+  prove are_at(history.swaps, history.breakpoints)
+  prove swaps[history.swaps.size].rate == rate
+  prove are_at(swaps, history.breakpoints + [rate])
+  prove every swap in swaps { swap.rate.is_at_most(rate) }
+  prove swaps_up_to(swaps, rate) == swaps
+  prove every stage, each in history.trees {
+    after_swaps(first, swaps_up_to(swaps, history.start(stage))) == each.parents
+  } by {
+    later_swaps_wait(history.swaps, added, history.start(stage))
+  }
+}
+
+// A rate has the same order among the stages' starts as its stage has among the stages.
+pub proof fn stages_are_in_order(history: History, rate: Rate, stage: Int) {
+  require history.range.has(rate), 0 <= stage < history.trees.size
+
+  claim history.start(stage).is_at_most(rate) == (stage <= history.stage_at(rate))
+
+  found = history.stage_at(rate)
+  if stage <= found {
+    order_is_transitive(history.start(stage), history.start(found), rate)
+  } else {
+    order_is_transitive(history.start(found + 1), history.start(stage), rate)
+  }
+}
+
+pub proof fn swaps_lead_to(history: History, rate: Rate) {
+  require history.range.has(rate)
+
+  spec stage = history.stage_at(rate)
+
+  claim are_at(history.swaps, history.breakpoints)
+  claim after_swaps(history.trees[0].parents, swaps_up_to(history.swaps, rate))
+    == history.trees[stage].parents
+
+  start = history.start(stage)
+  prove every at, each in history.breakpoints {
+    each.is_at_most(rate) == each.is_at_most(start)
+  } by {
+    stages_are_in_order(history, rate, at + 1)
+  }
+
+  prove are_at(history.swaps, history.breakpoints)
+  prove every swap in history.swaps { swap.rate.is_at_most(rate) == swap.rate.is_at_most(start) }
+  prove swaps_up_to(history.swaps, rate) == swaps_up_to(history.swaps, start)
+}

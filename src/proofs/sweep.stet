@@ -65,14 +65,17 @@ proof fn stays_right(history: History, network: Network, now: Rate, later: Rate)
   claim history.is_right_so_far(network, later)
 }
 
-proof fn is_breakpoint(before: Tree, after: Tree, improved: [Size], rate: Rate) {
+proof fn is_breakpoint(before: Tree, after: Tree, network: Network, improved: [Size], rate: Rate) {
   require after.is_only_faster(before, rate), after.differs_only_at(before, improved)
   require every node in improved { after.is_better_at(node, before, rate) }
-  require after.routes.size == after.costs.size
+  require before.adds_up(network), after.adds_up(network)
 
-  claim improved.is_empty() or after.speeds_up(before, rate)
+  claim improved.is_empty() or (after.speeds_up(before, rate) and after.parents != before.parents)
 
   prove every node in improved { after.is_faster_at(node, before) }
 
-  if improved.size > 0 { prove after.is_faster_at(improved[0], before) }
+  if improved.size > 0 {
+    prove after.is_faster_at(improved[0], before)
+    if after.parents == before.parents { same_edges_same_cost(before, after, network, improved[0]) }
+  }
 }

@@ -199,3 +199,15 @@ pub proof fn no_route_beats(tree: Tree, network: Network, rate: Rate, route: [In
     prove not tree.is_improved_by(link, rate)
   }
 }
+
+// A tree's edges settle what each node costs.
+pub proof fn same_edges_same_cost(a: Tree, b: Tree, network: Network, node: Int) {
+  require a.adds_up(network), b.adds_up(network), a.parents == b.parents, 0 <= node < a.costs.size
+  decreases a.route(node).size
+
+  claim a.line(node) == b.line(node)
+
+  if a.parents[node] is some(edge) {
+    same_edges_same_cost(a, b, network, network.links[edge].from)
+  }
+}
