@@ -20,6 +20,11 @@ pub spec fn Line.plus(self, other: Line) -> Line {
 // It's small enough to be a Cost.
 pub spec fn Line.fits(self) -> Bool { @money <= Int.max_value() and @time <= Int.max_value() }
 
+// It takes no more money, and no more time.
+pub spec fn Line.is_within(self, other: Line) -> Bool {
+  @money <= other.money and @time <= other.time
+}
+
 // It's cheaper at the rate, or else as cheap and faster.
 pub spec fn Line.beats(self, other: Line, rate: Rate) -> Bool {
   @at(rate) < other.at(rate) or (@at(rate) == other.at(rate) and @time < other.time)
@@ -73,4 +78,10 @@ pub proof fn speed_has_a_price(faster: Line, slower: Line, rate: Rate) {
   require faster.time < slower.time, faster.at(rate) == slower.at(rate), rate.numerator > 0
 
   claim faster.money > slower.money
+}
+
+pub proof fn larger_never_beats(smaller: Line, larger: Line, rate: Rate) {
+  require smaller.is_within(larger)
+
+  claim not larger.beats(smaller, rate)
 }

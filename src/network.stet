@@ -14,6 +14,10 @@ pub data Link { from: Size, to: Size, cost: Cost }
 
 // The cost of a best route together with this edge. The limit on a graph's costs makes it fit.
 pub fn Link.added_to(self, cost: Cost) -> Cost {
+  proved require cost.line().plus(@cost.line()).fits()
+
+  claim never panics
+
   Cost { money: cost.money + @cost.money, time: cost.time + @cost.time }
 }
 
@@ -26,6 +30,7 @@ pub type Network {
   claim @source < @outgoing.size
   claim every link in @links { link.from < @outgoing.size and link.to < @outgoing.size }
   claim every edge, link in @links { @outgoing[link.from].has(edge) }
+  claim total_of(@links).fits()
 
 pub fn Network.new(node_count: Int, edges: [Edge], source: Int) -> Network fails Problem {
   claim if succeeds { result.is_graph(node_count, edges, source) }
@@ -43,6 +48,7 @@ pub fn Network.new(node_count: Int, edges: [Edge], source: Int) -> Network fails
     invariant every at, link in links { link.is_edge(edges[at]) }
     invariant every link in links { link.from < node_count and link.to < node_count }
     invariant total.money == edges[..number].sum(each => each.money)
+    invariant total.line() == total_of(links)
 
     if not (0 <= edge.from < node_count and 0 <= edge.to < node_count) {
       fail Problem.loose_edge(number)
@@ -108,6 +114,10 @@ pub spec fn Network.is_graph(self, node_count: Int, edges: [Edge], source: Int) 
     and @source == source
     and @links.size == edges.size
     and every number, link in @links { link.is_edge(edges[number]) }
+}
+
+spec fn total_of(links: [Link]) -> Line {
+  Line { money: links.sum(link => link.cost.money), time: links.sum(link => link.cost.time) }
 }
 
 spec fn Link.is_edge(self, edge: Edge) -> Bool {

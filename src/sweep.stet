@@ -34,7 +34,7 @@ pub fn run(network: Network, range: Interval) -> History {
 
   while schedule.next_rate() is some(rate) {
     // The tree is the best at the rate that the sweep has reached.
-    invariant tree.adds_up(network) and tree.is_settled(network, now)
+    invariant tree.adds_up(network) and tree.is_settled(network, now) and tree.has_room(network)
 
     // No edge can undercut it before that edge is due.
     invariant is_ahead(schedule, network, now, range.high)
@@ -81,7 +81,7 @@ pub fn run(network: Network, range: Interval) -> History {
 
 // Brings forward each of the edges that would otherwise be looked at too late.
 fn reschedule(edit schedule: Schedule, tree: Tree, network: Network, edges: [Size]) {
-  proved require schedule.size() >= network.links.size
+  proved require schedule.size() >= network.links.size, tree.has_room(network)
 
   claim every edge, link in network.links {
     if edges.has(edge) or is_in_time(tree, link, (old schedule).due(edge)) {

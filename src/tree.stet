@@ -1,9 +1,9 @@
 // A tree of best routes from the source, and the search that brings it up to date at a rate.
-part proofs/tree
+part proofs/tree, proofs/overflow
 
 import ./cost { Cost }
-import ./line { Line, cheap_between }
-import ./network { Link, Network }
+import ./line { Line, cheap_between, larger_never_beats }
+import ./network { Link, Network, simple_route_fits }
 import ./rate { Rate }
 
 pub type Tree {
@@ -23,7 +23,7 @@ Offer is Ordered
 
 // The best tree at a rate.
 pub fn Tree.new(network: Network, rate: Rate) -> Tree {
-  claim result.adds_up(network) and result.is_settled(network, rate)
+  claim result.adds_up(network) and result.is_settled(network, rate) and result.has_room(network)
 
   var tree = Tree {
     costs: List.filled(network.node_count(), none),
@@ -45,14 +45,18 @@ pub fn Tree.settle(edit self, network: Network, edges: [Size], rate: Rate) -> Li
   }
 
   claim @adds_up(network) and @is_settled(network, rate)
+  claim @has_room(network)
   claim @differs_only_at(old self, result)
   claim if (old self).is_best(network, rate) { @is_only_faster(old self, rate) }
   claim every node in result { @is_better_at(node, old self, rate) }
 
   var offers = Heap<Offer>(), improved = List<Size>()
+  proof starts_without_cycles(self, network, rate)
+  proof leaves_room(self, network, rate)
   @add_offers(network, edges, rate, edit offers)
   while offers.pop((a, b) => a < b) is some(offer) {
     invariant @is_catching_up(network, rate)
+    invariant @has_no_cycles(network, rate) and @has_room(network)
     invariant every edge, link in network.links {
       if @is_improved_by(link, rate) { has_offer(offers, edge) }
     }
@@ -68,6 +72,8 @@ pub fn Tree.settle(edit self, network: Network, edges: [Size], rate: Rate) -> Li
     @parents[node] = offer.edge
     @routes = proof_only(@routes.with_item_at(node, @route_by(network, offer.edge)))
     proof keeps_catching_up(before, self, network, offer.edge, rate)
+    proof makes_no_cycle(before, self, network, offer.edge, rate)
+    proof leaves_room(self, network, rate)
     proof keeps_only_faster(old self, before, self, network, offer.edge, rate)
     @add_offers(network, network.outgoing[node], rate, edit offers)
   }
@@ -78,6 +84,8 @@ pub fn Tree.settle(edit self, network: Network, edges: [Size], rate: Rate) -> Li
 // If an edge offers a faster route to the node at its end, returns what that costs, and what the
 // node's route costs now.
 pub fn Tree.shortcut(self, network: Network, edge: Size) -> (Cost, Cost)? {
+  proved require @has_room(network)
+
   spec edge_link = network.links[edge]
 
   claim (result is not none) == @is_shortcut(edge_link)
@@ -92,6 +100,8 @@ pub fn Tree.shortcut(self, network: Network, edge: Size) -> (Cost, Cost)? {
 }
 
 fn Tree.add_offers(self, network: Network, edges: [Size], rate: Rate, edit offers: Heap<Offer>) {
+  proved require @has_room(network)
+
   claim every edge, link in network.links {
     if has_offer(old offers, edge) or (edges.has(edge) and @is_improved_by(link, rate)) {
       has_offer(offers, edge)
@@ -113,6 +123,8 @@ fn Tree.add_offers(self, network: Network, edges: [Size], rate: Rate, edit offer
 
 // What the node at an edge's end would cost by that edge, if that's better than its route.
 fn Tree.improvement(self, network: Network, edge: Size, rate: Rate) -> Cost? {
+  proved require @has_room(network)
+
   claim (result is not none) == @is_improved_by(network.links[edge], rate)
   claim if result is some(found) { found.line() == @line_by(network.links[edge]) }
 
@@ -156,6 +168,11 @@ pub spec fn Tree.is_undercut_by(self, link: Link, rate: Rate) -> Bool {
 
 pub spec fn Tree.is_shortcut(self, link: Link) -> Bool {
   @has(link.from) and @line_by(link).time < @line(link.to).time
+}
+
+// Any edge can be added to the route to its start, with no overflow.
+pub spec fn Tree.has_room(self, network: Network) -> Bool {
+  every link in network.links { @line_by(link).fits() }
 }
 
 // No edge offers a cheaper route.

@@ -42,3 +42,36 @@ pub proof fn best_between(network: Network, edges: [Int], to: Int, low: Rate, hi
     }
   }
 }
+
+// Edges that are all different, and are among the first so many, cost no more than those do.
+proof fn costs_at_most_all(network: Network, edges: [Int], count: Int) {
+  require network.is_simple(edges), 0 <= count <= network.links.size
+  require every edge in edges { edge < count }
+  decreases count
+
+  spec total = total_of(network.links[..count])
+
+  claim network.line(edges).money <= total.money and network.line(edges).time <= total.time
+
+  if count == 0 {
+    if edges.size > 0 { prove edges[0] < count }
+  } else if edges.find(count - 1) is some(at) {
+    distinct_without(edges, at, edge => edge)
+    costs_at_most_all(network, edges.without(at), count - 1)
+  } else {
+    costs_at_most_all(network, edges, count - 1)
+  }
+}
+
+// One more edge fits after any others, as long as none is used twice.
+pub proof fn simple_route_fits(network: Network, edges: [Int], edge: Int) {
+  require network.is_simple(edges), 0 <= edge < network.links.size, not edges.has(edge)
+
+  spec longer = network.line(edges + [edge])
+
+  claim network.is_simple(edges + [edge])
+  claim longer == network.line(edges).plus(network.links[edge].cost.line()) and longer.fits()
+
+  distinct_push(edges, edge, each => each)
+  costs_at_most_all(network, edges + [edge], network.links.size)
+}

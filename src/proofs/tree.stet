@@ -127,7 +127,9 @@ proof fn route_is_simple(tree: Tree, network: Network, node: Int) {
 
   claim network.is_simple(tree.route(node))
   claim every edge in tree.route(node) {
-    tree.route(network.start_of(edge)).size < tree.route(node).size
+    tree.has(network.start_of(edge))
+      and tree.route(network.start_of(edge)).size < tree.route(node).size
+      and tree.line(network.start_of(edge)).is_within(tree.line(node))
   }
 
   if tree.parents[node] is some(edge) {
