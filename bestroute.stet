@@ -5,6 +5,8 @@
 
 pub module
 
+must not panic
+
 part proofs/bestroute
 
 import ./src/cost
@@ -228,6 +230,8 @@ fn Atlas.stage_at(self, rate: Rate) -> Size fails Problem {
 
 // The lowest rate whose winner takes at most this much time, or else the end of the range.
 fn Atlas.first_rate_within(self, destination: Size, time: Int) -> Rate {
+  proved require destination < @network.node_count() and @network.reaches(destination)
+
   claim @is_turning_point(destination, time, result)
 
   var first: Size = 0, end = @history.last_stage() + 1
@@ -250,6 +254,9 @@ fn Atlas.first_rate_within(self, destination: Size, time: Int) -> Rate {
 
 // The winner in a stage, for a destination that can be reached.
 fn Atlas.winner_in(self, destination: Size, stage: Size) -> Route {
+  proved require stage <= @history.last_stage() and destination < @network.node_count()
+  proved require @network.reaches(destination)
+
   claim @is_route(result, destination)
   claim every rate: Rate {
     if rate.is_between(@history.start(stage), @history.start(stage + 1)) {

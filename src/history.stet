@@ -49,6 +49,10 @@ pub fn History.new(range: Interval, tree: Tree) -> History {
 pub fn History.add_stage(edit self, rate: Rate, tree: Tree, improved: [Size]) {
   proved require tree.differs_only_at(@trees[@trees.size - 1], improved)
   proved require tree.speeds_up(@trees[@trees.size - 1], rate)
+  proved require every node in improved {
+    tree.has_parent(node) and @trees[@trees.size - 1].has_parent(node)
+  }
+
   proved require tree.parents != @trees[@trees.size - 1].parents
   proved require @start(@trees.size - 1).is_below(rate), rate.is_below(@range.high)
 
@@ -71,12 +75,11 @@ pub fn History.add_stage(edit self, rate: Rate, tree: Tree, improved: [Size]) {
     invariant every swap in added { swap.rate == rate and improved[..at].has(swap.node) }
     invariant is_mix(after_swaps(first, @swaps), before, tree.parents, improved[..at])
 
-    old_edge = @arrivals[node].last()?.edge else panic("the same nodes are reached at every rate")
-    new_edge = tree.parents[node] else panic("an improved node has a route")
-
     proof ends_with_last_tree(@arrivals[node], node, @trees)
     proof ends_with_last_tree(@arrivals[node], node, @trees + [tree])
     proof records_stage(@arrivals[node], node, @trees, tree)
+    old_edge = @arrivals[node].last()?.edge else panic("the same nodes are reached at every rate")
+    new_edge = tree.parents[node] else panic("an improved node has a route")
 
     // The edge is the same if only an earlier part of the route changed.
     if old_edge == new_edge { continue }
@@ -119,6 +122,7 @@ pub fn History.start_of(self, stage: Size) -> Rate {
 // Returns none for the source, and for a node that isn't reached.
 pub fn History.parent(self, node: Size, stage: Size) -> Parent? {
   require stage <= @last_stage()
+  proved require node < @trees[0].parents.size
 
   claim if result is some(found) {
     stage <= found.last_stage < @trees.size

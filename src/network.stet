@@ -16,8 +16,6 @@ pub data Link { from: Size, to: Size, cost: Cost }
 pub fn Link.added_to(self, cost: Cost) -> Cost {
   proved require cost.line().plus(@cost.line()).fits()
 
-  claim never panics
-
   Cost { money: cost.money + @cost.money, time: cost.time + @cost.time }
 }
 
@@ -30,6 +28,7 @@ pub type Network {
   claim @source < @outgoing.size
   claim every link in @links { link.from < @outgoing.size and link.to < @outgoing.size }
   claim every edge, link in @links { @outgoing[link.from].has(edge) }
+  claim every edges in @outgoing { are_edges(edges, @links.size) }
   claim total_of(@links).fits()
 
 pub fn Network.new(node_count: Int, edges: [Edge], source: Int) -> Network fails Problem {
@@ -48,6 +47,7 @@ pub fn Network.new(node_count: Int, edges: [Edge], source: Int) -> Network fails
     invariant every at, link in links { link.is_edge(edges[at]) }
     invariant every link in links { link.from < node_count and link.to < node_count }
     invariant total.money == edges[..number].sum(each => each.money)
+    invariant every listed in outgoing { are_edges(listed, number) }
     invariant total.line() == total_of(links)
 
     if not (0 <= edge.from < node_count and 0 <= edge.to < node_count) {
@@ -114,6 +114,10 @@ pub spec fn Network.is_graph(self, node_count: Int, edges: [Edge], source: Int) 
     and @source == source
     and @links.size == edges.size
     and every number, link in @links { link.is_edge(edges[number]) }
+}
+
+pub spec fn are_edges(edges: [Size], edge_count: Int) -> Bool {
+  every edge in edges { edge < edge_count }
 }
 
 spec fn total_of(links: [Link]) -> Line {

@@ -18,6 +18,7 @@ pub type Schedule {
 }
   claim @slots.size >= 2 and @slots.size % 2 == 0
   claim every slot in 1..@slots.size / 2 { holds_winner(@slots, slot) }
+  claim every edge in 0..@slots.size / 2 { is_entry_of(@slots[@slots.size / 2 + edge], edge, @end) }
 
 // A schedule in which no edge is due.
 pub fn Schedule.new(edge_count: Size, end: Rate) -> Schedule {
@@ -29,12 +30,16 @@ pub fn Schedule.new(edge_count: Size, end: Rate) -> Schedule {
 }
 
 pub fn Schedule.rate_of(self, edge: Size) -> Rate {
-  claim edge < @size() and result == @due(edge)
+  proved require edge < @size()
+
+  claim result == @due(edge)
 
   @slots[@slots.size / 2 + edge].rate
 }
 
 pub fn Schedule.set(edit self, edge: Size, rate: Rate) {
+  proved require edge < @size()
+
   claim @end == old @end and @size() == (old self).size()
   claim every each in 0..@size() {
     @due(each) == if each == edge { rate } else { (old self).due(each) }
@@ -78,8 +83,11 @@ pub fn Schedule.take_due(edit self, rate: Rate) -> List<Size> {
     every edge in 0..@size() { not @due(edge).is_at_most(rate) }
   }
 
+  claim every edge in result { edge < @size() and (old self).due(edge).is_below(@end) }
+
   var edges = List<Size>()
   while @next_rate() is some(next) and not rate.is_below(next) {
+    proof comes_from_an_edge(self, 1)
     edge = @slots[1].edge
     edges.push(edge)
     @set(edge, @end)

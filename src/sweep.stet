@@ -11,8 +11,8 @@ part proofs/sweep
 
 import ./cost { break_even }
 import ./history { History }
-import ./line { faster_gains }
-import ./network { Link, Network }
+import ./line { faster_gains, larger_never_beats }
+import ./network { Link, Network, are_edges }
 import ./rate { Interval, Rate, order_is_transitive }
 import ./schedule { Schedule }
 import ./tree { Tree, same_edges_same_cost }
@@ -81,7 +81,8 @@ pub fn run(network: Network, range: Interval) -> History {
 
 // Brings forward each of the edges that would otherwise be looked at too late.
 fn reschedule(edit schedule: Schedule, tree: Tree, network: Network, edges: [Size]) {
-  proved require schedule.size() >= network.links.size, tree.has_room(network)
+  proved require schedule.size() >= network.links.size, are_edges(edges, network.links.size)
+  proved require tree.has_room(network), any now: Rate { tree.is_settled(network, now) }
 
   claim every edge, link in network.links {
     if edges.has(edge) or is_in_time(tree, link, (old schedule).due(edge)) {
@@ -94,6 +95,12 @@ fn reschedule(edit schedule: Schedule, tree: Tree, network: Network, edges: [Siz
   for edge in edges {
     (faster, current) = tree.shortcut(network, edge) else continue
     if faster.is_cheaper(current, schedule.rate_of(edge)) {
+      prove every now: Rate {
+        if tree.is_settled(network, now) { faster.money >= current.money }
+      } by {
+        if faster.money < current.money { larger_never_beats(faster.line(), current.line(), now) }
+      }
+
       rate = break_even(faster, current)
       prove every now: Rate {
         if tree.is_settled(network, now) { now.is_below(rate) }

@@ -3,7 +3,7 @@ part proofs/tree, proofs/overflow
 
 import ./cost { Cost }
 import ./line { Line, cheap_between, larger_never_beats }
-import ./network { Link, Network, simple_route_fits }
+import ./network { Link, Network, are_edges, simple_route_fits }
 import ./rate { Rate }
 
 pub type Tree {
@@ -39,7 +39,7 @@ pub fn Tree.new(network: Network, rate: Rate) -> Tree {
 // Makes this the best tree at a rate, given every edge that could improve it there. This is
 // Dijkstra's search, but it only visits the nodes whose routes get better, and it returns those.
 pub fn Tree.settle(edit self, network: Network, edges: [Size], rate: Rate) -> List<Size> {
-  proved require @adds_up(network)
+  proved require @adds_up(network) and are_edges(edges, network.links.size)
   proved require every edge, link in network.links {
     if @is_improved_by(link, rate) { edges.has(edge) }
   }
@@ -61,6 +61,7 @@ pub fn Tree.settle(edit self, network: Network, edges: [Size], rate: Rate) -> Li
       if @is_improved_by(link, rate) { has_offer(offers, edge) }
     }
 
+    invariant every each in offers.items() { each.edge < network.links.size }
     invariant @differs_only_at(old self, improved)
     invariant every node in improved { @is_better_at(node, old self, rate) }
 
@@ -84,7 +85,8 @@ pub fn Tree.settle(edit self, network: Network, edges: [Size], rate: Rate) -> Li
 // If an edge offers a faster route to the node at its end, returns what that costs, and what the
 // node's route costs now.
 pub fn Tree.shortcut(self, network: Network, edge: Size) -> (Cost, Cost)? {
-  proved require @has_room(network)
+  proved require @has_room(network) and edge < network.links.size
+  proved require any rate: Rate { @is_settled(network, rate) }
 
   spec edge_link = network.links[edge]
 
@@ -100,8 +102,10 @@ pub fn Tree.shortcut(self, network: Network, edge: Size) -> (Cost, Cost)? {
 }
 
 fn Tree.add_offers(self, network: Network, edges: [Size], rate: Rate, edit offers: Heap<Offer>) {
-  proved require @has_room(network)
+  proved require @has_room(network) and are_edges(edges, network.links.size)
+  proved require every offer in offers.items() { offer.edge < network.links.size }
 
+  claim every offer in offers.items() { offer.edge < network.links.size }
   claim every edge, link in network.links {
     if has_offer(old offers, edge) or (edges.has(edge) and @is_improved_by(link, rate)) {
       has_offer(offers, edge)
@@ -123,7 +127,7 @@ fn Tree.add_offers(self, network: Network, edges: [Size], rate: Rate, edit offer
 
 // What the node at an edge's end would cost by that edge, if that's better than its route.
 fn Tree.improvement(self, network: Network, edge: Size, rate: Rate) -> Cost? {
-  proved require @has_room(network)
+  proved require @has_room(network) and edge < network.links.size
 
   claim (result is not none) == @is_improved_by(network.links[edge], rate)
   claim if result is some(found) { found.line() == @line_by(network.links[edge]) }
@@ -138,6 +142,10 @@ fn Tree.improvement(self, network: Network, edge: Size, rate: Rate) -> Cost? {
 
 pub spec fn Tree.has(self, node: Int) -> Bool {
   0 <= node < @costs.size and @costs[node] is not none
+}
+
+pub spec fn Tree.has_parent(self, node: Int) -> Bool {
+  0 <= node < @parents.size and @parents[node] is not none
 }
 
 pub spec fn Tree.line(self, node: Int) -> Line {
@@ -170,9 +178,11 @@ pub spec fn Tree.is_shortcut(self, link: Link) -> Bool {
   @has(link.from) and @line_by(link).time < @line(link.to).time
 }
 
-// Any edge can be added to the route to its start, with no overflow.
+// It has a place for each node. Any edge can be added to the route to its start, with no overflow.
 pub spec fn Tree.has_room(self, network: Network) -> Bool {
-  every link in network.links { @line_by(link).fits() }
+  @costs.size == network.outgoing.size
+    and @parents.size == @costs.size
+    and every link in network.links { @line_by(link).fits() }
 }
 
 // No edge offers a cheaper route.

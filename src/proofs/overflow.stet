@@ -70,7 +70,7 @@ proof fn makes_no_cycle(before: Tree, after: Tree, network: Network, edge: Size,
 }
 
 proof fn leaves_room(tree: Tree, network: Network, rate: Rate) {
-  require tree.has_no_cycles(network, rate)
+  require tree.is_joined(network), tree.has_no_cycles(network, rate)
 
   claim tree.has_room(network)
 

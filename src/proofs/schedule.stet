@@ -6,6 +6,11 @@ spec fn holds_winner(slots: [Entry], slot: Int) -> Bool {
     and slots[slot] == earlier(slots[2 * slot], slots[2 * slot + 1])
 }
 
+// An entry that's never due may have any edge's number.
+spec fn is_entry_of(entry: Entry, edge: Int, end: Rate) -> Bool {
+  entry.edge == edge or entry.rate == end
+}
+
 proof fn root_is_earliest(schedule: Schedule, slot: Int) {
   require 1 <= slot < schedule.slots.size
 
@@ -25,7 +30,10 @@ proof fn comes_from_an_edge(schedule: Schedule, slot: Int) {
   require 1 <= slot < schedule.slots.size
   decreases schedule.slots.size - slot
 
-  claim any edge in 0..schedule.size() { schedule.due(edge) == schedule.slots[slot].rate }
+  spec entry = schedule.slots[slot]
+
+  claim entry.rate == schedule.end
+    or (entry.edge < schedule.size() and schedule.due(entry.edge) == entry.rate)
 
   if slot < schedule.size() {
     comes_from_an_edge(schedule, 2 * slot)

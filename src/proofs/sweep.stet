@@ -26,12 +26,16 @@ spec fn is_ahead(schedule: Schedule, network: Network, now: Rate, end: Rate) -> 
     and schedule.end == end
     and now.is_at_most(end)
     and is_due_after(schedule, now)
+    and every spare in network.links.size..schedule.size() { schedule.due(spare) == end }
 }
 
 spec fn stays_ahead(before: Schedule, after: Schedule, tree: Tree, network: Network) -> Bool {
-  after.end == before.end and after.size() == before.size() and every now: Rate {
-    if tree.is_settled(network, now) and is_due_after(before, now) { is_due_after(after, now) }
-  }
+  after.end == before.end
+    and after.size() == before.size()
+    and (every spare in network.links.size..after.size() { after.due(spare) == before.due(spare) })
+    and every now: Rate {
+      if tree.is_settled(network, now) and is_due_after(before, now) { is_due_after(after, now) }
+    }
 }
 
 // A tree stays the best one until an edge is due, and then only the due edges can improve it.
@@ -71,6 +75,7 @@ proof fn is_breakpoint(before: Tree, after: Tree, network: Network, improved: [S
   require before.adds_up(network), after.adds_up(network)
 
   claim improved.is_empty() or (after.speeds_up(before, rate) and after.parents != before.parents)
+  claim every node in improved { after.has_parent(node) and before.has_parent(node) }
 
   prove every node in improved { after.is_faster_at(node, before) }
 
