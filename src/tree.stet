@@ -1,5 +1,5 @@
 // A tree of best routes from the source, and the search that brings it up to date at a rate.
-part proofs/tree, proofs/overflow
+part proofs/tree, proofs/overflow, proofs/offers
 
 import ./cost { Cost }
 import ./line { Line, cheap_between, larger_never_beats }
@@ -49,25 +49,30 @@ pub fn Tree.settle(edit self, network: Network, edges: [Size], rate: Rate) -> Li
   claim @differs_only_at(old self, result)
   claim if (old self).is_best(network, rate) { @is_only_faster(old self, rate) }
   claim every node in result { @is_better_at(node, old self, rate) }
+  claim @lists_parents_first(network, result)
 
   var offers = Heap<Offer>(), improved = List<Size>()
   proof starts_without_cycles(self, network, rate)
   proof leaves_room(self, network, rate)
   @add_offers(network, edges, rate, edit offers)
+  spec var waiting = offers.items()
   while offers.pop((a, b) => a < b) is some(offer) {
     invariant @is_catching_up(network, rate)
     invariant @has_no_cycles(network, rate) and @has_room(network)
     invariant every edge, link in network.links {
-      if @is_improved_by(link, rate) { has_offer(offers, edge) }
+      if @is_improved_by(link, rate) { @has_offer(network, offers.items(), edge, rate) }
     }
 
-    invariant every each in offers.items() { each.edge < network.links.size }
+    invariant waiting == offers.items() and @can_use(network, offers.items(), rate)
+    invariant is_heap(offers.items(), (a, b) => a < b)
+    invariant @has_finished(network, improved, rate)
     invariant @differs_only_at(old self, improved)
     invariant every node in improved { @is_better_at(node, old self, rate) }
 
+    proof takes_least_offer(self, network, waiting, offer, rate)
+    spec waiting = offers.items()
     cost = @improvement(network, offer.edge, rate) else continue
     node = network.links[offer.edge].to
-    improved.push(node)
     spec before = self
     @costs[node] = cost
     @parents[node] = offer.edge
@@ -76,7 +81,11 @@ pub fn Tree.settle(edit self, network: Network, edges: [Size], rate: Rate) -> Li
     proof makes_no_cycle(before, self, network, offer.edge, rate)
     proof leaves_room(self, network, rate)
     proof keeps_only_faster(old self, before, self, network, offer.edge, rate)
+    proof keeps_offers(before, self, network, offers.items(), offer.edge, rate)
+    proof finishes_node(before, self, network, improved, offer.edge, rate)
+    improved.push(node)
     @add_offers(network, network.outgoing[node], rate, edit offers)
+    spec waiting = offers.items()
   }
 
   improved
@@ -103,19 +112,22 @@ pub fn Tree.shortcut(self, network: Network, edge: Size) -> (Cost, Cost)? {
 
 fn Tree.add_offers(self, network: Network, edges: [Size], rate: Rate, edit offers: Heap<Offer>) {
   proved require @has_room(network) and are_edges(edges, network.links.size)
-  proved require every offer in offers.items() { offer.edge < network.links.size }
+  proved require @can_use(network, offers.items(), rate), is_heap(offers.items(), (a, b) => a < b)
 
-  claim every offer in offers.items() { offer.edge < network.links.size }
+  claim @can_use(network, offers.items(), rate) and is_heap(offers.items(), (a, b) => a < b)
   claim every edge, link in network.links {
-    if has_offer(old offers, edge) or (edges.has(edge) and @is_improved_by(link, rate)) {
-      has_offer(offers, edge)
+    if @has_offer(network, (old offers).items(), edge, rate)
+        or (edges.has(edge) and @is_improved_by(link, rate)) {
+      @has_offer(network, offers.items(), edge, rate)
     }
   }
 
   for at, edge in edges {
+    invariant @can_use(network, offers.items(), rate) and is_heap(offers.items(), (a, b) => a < b)
     invariant every each, link in network.links {
-      if has_offer(old offers, each) or (edges[..at].has(each) and @is_improved_by(link, rate)) {
-        has_offer(offers, each)
+      if @has_offer(network, (old offers).items(), each, rate)
+          or (edges[..at].has(each) and @is_improved_by(link, rate)) {
+        @has_offer(network, offers.items(), each, rate)
       }
     }
 
@@ -250,6 +262,22 @@ pub spec fn Tree.speeds_up(self, before: Tree, rate: Rate) -> Bool {
     and every node in 0..@costs.size {
       @is_faster_at(node, before) or @route(node) == before.route(node)
     }
+}
+
+// No node is listed twice, or before the one that its edge comes from.
+pub spec fn Tree.lists_parents_first(self, network: Network, nodes: [Size]) -> Bool {
+  nodes.all_distinct(node => node) and every at, node in nodes {
+    @has_parent(node)
+      and every later in at..nodes.size { nodes[later] != @node_before(network, node) }
+  }
+}
+
+spec fn Tree.node_before(self, network: Network, node: Int) -> Int {
+  if 0 <= node < @parents.size and @parents[node] is some(edge) {
+    network.start_of(edge)
+  } else {
+    -1
+  }
 }
 
 // The same nodes are reached, for the same total at this rate, and none takes longer.

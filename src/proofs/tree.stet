@@ -1,9 +1,5 @@
 part of tree
 
-spec fn has_offer(offers: Heap<Offer>, edge: Int) -> Bool {
-  any offer in offers.items() { offer.edge == edge }
-}
-
 // During a search, a node may not have heard yet that the route to its parent got better.
 spec fn Tree.is_catching_up(self, network: Network, rate: Rate) -> Bool {
   @is_joined(network) and every node, parent in @parents {
