@@ -15,7 +15,7 @@ import ./src/line { faster_gains, speed_has_a_price }
 import ./src/network { Network, best_between, is_valid_graph, prepend }
 import ./src/problem
 import ./src/rate as rates { order_is_transitive, same_rates_are_equal }
-import ./src/swap as swapping { after_swaps, are_in_turn, swaps_up_to }
+import ./src/swap as swapping { after_swaps, are_in_turn, leave_best_trees, swaps_up_to }
 import ./src/sweep as sweeping
 import ./src/tree {
   has_best_parents, has_best_route, no_route_beats, no_route_undercuts, route_is_real, stays_best,
@@ -199,6 +199,7 @@ pub fn Atlas.swaps(self) -> [Swap] {
   spec first = @tree(@range().low)
 
   claim are_in_turn(first, result) and are_at(result, @breakpoints())
+  claim leave_best_trees(@network, first, result)
   claim every rate: Rate {
     if @range().has(rate) { after_swaps(first, swaps_up_to(result, rate)) == @tree(rate) }
   } by {

@@ -6,7 +6,8 @@ part proofs/history
 import ./network { Network }
 import ./rate { Interval, Rate, order_is_transitive }
 import ./swap as swapping {
-  Swap, after_swaps, are_in_turn, later_swaps_wait, swaps_up_to, takes_its_turn,
+  Swap, after_swaps, are_in_turn, later_swaps_wait, leave_best_trees, leaves_best_tree, mix,
+  swaps_up_to, takes_its_turn,
 }
 import ./tree { Tree }
 
@@ -36,6 +37,7 @@ pub type History {
 // A history with one stage.
 pub fn History.new(range: Interval, tree: Tree) -> History {
   claim result.range == range and result.trees == [tree]
+  claim every network: Network { result.has_best_swaps(network) }
 
   var arrivals = List.filled(tree.parents.size, List<Arrival>())
   for node, parent in tree.parents {
@@ -58,6 +60,9 @@ pub fn History.add_stage(edit self, rate: Rate, tree: Tree, improved: [Size]) {
 
   claim @range == old @range
   claim @breakpoints == old @breakpoints + [rate] and @trees == old @trees + [tree]
+  claim every network: Network {
+    if (old self).can_mix_in(network, tree, improved, rate) { @has_best_swaps(network) }
+  }
 
   proof rise_further(@breakpoints, @range, rate)
   proof all_are_past(self, rate)
@@ -73,7 +78,12 @@ pub fn History.add_stage(edit self, rate: Rate, tree: Tree, improved: [Size]) {
 
     invariant @swaps == old @swaps + added and are_in_turn(first, @swaps)
     invariant every swap in added { swap.rate == rate and improved[..at].has(swap.node) }
-    invariant is_mix(after_swaps(first, @swaps), before, tree.parents, improved[..at])
+    invariant after_swaps(first, @swaps) == mix(before, tree.parents, improved[..at])
+    invariant every network: Network {
+      if (old self).can_mix_in(network, tree, improved, rate) {
+        leave_best_trees(network, first, @swaps)
+      }
+    }
 
     proof ends_with_last_tree(@arrivals[node], node, @trees)
     proof ends_with_last_tree(@arrivals[node], node, @trees + [tree])
@@ -86,6 +96,15 @@ pub fn History.add_stage(edit self, rate: Rate, tree: Tree, improved: [Size]) {
     swap = Swap { rate, node, old_edge, new_edge }
     prove not improved[..at].has(node)
     proof takes_its_turn(first, @swaps, swap)
+    prove after_swaps(first, @swaps + [swap]) == mix(before, tree.parents, improved[..at + 1])
+    prove every network: Network {
+      if (old self).can_mix_in(network, tree, improved, rate) {
+        leave_best_trees(network, first, @swaps + [swap])
+      }
+    } by {
+      leaves_best_tree(network, first, @swaps, swap)
+    }
+
     spec added = added + [swap]
     @swaps.push(swap)
     @arrivals[node].push(Arrival { stage: @breakpoints.size, edge: new_edge })
@@ -150,10 +169,20 @@ pub spec fn History.start(self, stage: Int) -> Rate {
   if stage <= 0 { @range.low } else { @breakpoints.get(stage - 1) else @range.high }
 }
 
-// It has the later tree's edges at these nodes, and the earlier one's at the rest.
-pub spec fn is_mix(tree: [Int?], earlier: [Int?], later: [Int?], nodes: [Size]) -> Bool {
-  tree.size == earlier.size and tree.size == later.size and every node, parent in tree {
-    parent == if nodes.has(node) { later[node] } else { earlier[node] }
+pub spec fn History.has_best_swaps(self, network: Network) -> Bool {
+  leave_best_trees(network, @trees[0].parents, @swaps)
+}
+
+// The swaps so far leave best trees, and so does giving these nodes their new edges one by one.
+pub spec fn History.can_mix_in(
+  self,
+  network: Network,
+  tree: Tree,
+  nodes: [Size],
+  rate: Rate,
+) -> Bool {
+  @has_best_swaps(network) and every count in 0..=nodes.size {
+    network.is_best_tree(mix(@trees[@trees.size - 1].parents, tree.parents, nodes[..count]), rate)
   }
 }
 
@@ -179,7 +208,7 @@ pub spec fn History.is_right(self, network: Network) -> Bool {
 
 // The same, but the last stage hasn't ended yet.
 pub spec fn History.is_right_so_far(self, network: Network, now: Rate) -> Bool {
-  every stage, tree in @trees {
+  @has_best_swaps(network) and every stage, tree in @trees {
     tree.adds_up(network)
       and tree.is_settled(network, @start(stage))
       and (stage == @trees.size - 1 or tree.is_best(network, @start(stage + 1)))

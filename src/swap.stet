@@ -1,4 +1,5 @@
 // One change to a tree, and what claims need to say about a list of them.
+import ./network { Network }
 import ./rate { Rate }
 
 // At this rate, the route to a node stops arriving by one edge, and starts arriving by another.
@@ -52,4 +53,40 @@ pub proof fn later_swaps_wait(earlier: [Swap], later: [Swap], rate: Rate) {
   require every swap in later { rate.is_below(swap.rate) }
 
   claim swaps_up_to(earlier + later, rate) == swaps_up_to(earlier, rate)
+}
+
+// The tree has the later one's edges at these nodes, and the earlier one's at the rest.
+pub spec fn mix(earlier: [Int?], later: [Int?], nodes: [Int]) -> [Int?] {
+  opaque
+
+  claim result.size == earlier.size
+  claim every node in 0..min(earlier.size, later.size) {
+    result[node] == if nodes.has(node) { later[node] } else { earlier[node] }
+  }
+
+  range_list(0, earlier.size)
+    .map(node => edge_of(if nodes.has(node) { later } else { earlier }, node))
+}
+
+spec fn edge_of(tree: [Int?], node: Int) -> Int? {
+  if 0 <= node < tree.size { tree[node] } else { none }
+}
+
+// After each swap, the tree is a best one at that swap's rate.
+pub spec fn leave_best_trees(network: Network, tree: [Int?], swaps: [Swap]) -> Bool {
+  opaque
+
+  every at, swap in swaps {
+    network.is_best_tree(after_swaps(tree, swaps[..at + 1]), swap.rate)
+  }
+}
+
+pub proof fn leaves_best_tree(network: Network, tree: [Int?], swaps: [Swap], swap: Swap) {
+  require leave_best_trees(network, tree, swaps)
+  require network.is_best_tree(after_swaps(tree, swaps + [swap]), swap.rate)
+
+  claim leave_best_trees(network, tree, swaps + [swap])
+
+  prove (swaps + [swap])[..swaps.size + 1] == swaps + [swap]
+  prove every at in 0..swaps.size { (swaps + [swap])[..at + 1] == swaps[..at + 1] }
 }

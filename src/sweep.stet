@@ -15,7 +15,7 @@ import ./line { faster_gains, larger_never_beats }
 import ./network { Link, Network, are_edges }
 import ./rate { Interval, Rate, order_is_transitive }
 import ./schedule { Schedule }
-import ./tree { Tree, same_edges_same_cost }
+import ./tree { Tree, mixes_are_best, same_edges_same_cost }
 
 pub fn run(network: Network, range: Interval) -> History {
   claim result.range == range and result.is_right(network)
@@ -52,6 +52,10 @@ pub fn run(network: Network, range: Interval) -> History {
     improved = tree.settle(network, due, rate)
     proof is_breakpoint(tree_before, tree, network, improved, rate)
     proof order_is_transitive(rate, history.start(history.trees.size - 1), now)
+    prove history.can_mix_in(network, tree, improved, rate) by {
+      mixes_are_best(tree_before, tree, network, improved, rate)
+    }
+
     if not improved.is_empty() { history.add_stage(rate, tree, improved) }
 
     prove history.is_right_so_far(network, rate)

@@ -1,10 +1,11 @@
 // A tree of best routes from the source, and the search that brings it up to date at a rate.
-part proofs/tree, proofs/overflow, proofs/offers
+part proofs/tree, proofs/overflow, proofs/offers, proofs/mixing
 
 import ./cost { Cost }
 import ./line { Line, cheap_between, larger_never_beats }
 import ./network { Link, Network, are_edges, simple_route_fits }
 import ./rate { Rate }
+import ./swap as swapping { mix }
 
 pub type Tree {
   // What each node's route costs, or none if the source doesn't reach it.
