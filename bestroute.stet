@@ -6,6 +6,7 @@
 pub module
 
 must not panic
+must terminate
 
 part proofs/bestroute
 
@@ -287,6 +288,8 @@ fn Atlas.route_in(self, destination: Size, stage: Size) -> (Route, Size)? {
   var edges = List<Int>(), cost = Cost {}
   var node = destination, last_stage = @history.last_stage()
   while node != @network.source {
+    decreases @history.trees[stage].route(node).size
+
     invariant node < @network.node_count() and stage <= last_stage <= @history.last_stage()
     invariant @network.leads(node, edges.reversed(), destination)
       and @network.is_cost(edges.reversed(), cost)

@@ -92,3 +92,29 @@ pub proof fn same_rates_are_equal(a: Rate, b: Rate) {
 
   lowest_terms_are_unique(a.numerator, a.denominator, b.numerator, b.denominator)
 }
+
+// A bound on how many rates are above this one. Their terms are below 2^63, so no two are closer
+// than 2^-126.
+pub spec fn Rate.room_above(self) -> Int {
+  opaque
+
+  claim result >= 0
+
+  scale = Int.max_value() * Int.max_value()
+  Int.max_value() * scale - @numerator * scale / @denominator
+}
+
+pub proof fn room_shrinks(low: Rate, high: Rate) {
+  require low.is_below(high)
+
+  claim high.room_above() < low.room_above()
+
+  scale = Int.max_value() * Int.max_value()
+  steps = low.numerator * scale / low.denominator
+  prove low.denominator * high.denominator <= scale
+  prove steps * low.denominator <= low.numerator * scale
+  prove steps * low.denominator * high.denominator <= low.numerator * high.denominator * scale
+  prove (steps + 1) * high.denominator * low.denominator <= high.numerator * scale * low.denominator
+  prove (steps + 1) * high.denominator <= high.numerator * scale
+  quotient_bound(high.numerator * scale, high.denominator, steps + 1)
+}

@@ -87,10 +87,14 @@ pub fn Schedule.take_due(edit self, rate: Rate) -> List<Size> {
 
   var edges = List<Size>()
   while @next_rate() is some(next) and not rate.is_below(next) {
+    decreases @due_count()
+
     proof comes_from_an_edge(self, 1)
+    spec before = self
     edge = @slots[1].edge
     edges.push(edge)
     @set(edge, @end)
+    proof one_less_is_due(before, self, edge)
   }
 
   edges

@@ -13,7 +13,7 @@ import ./cost { break_even }
 import ./history { History }
 import ./line { faster_gains, larger_never_beats }
 import ./network { Link, Network, are_edges }
-import ./rate { Interval, Rate, order_is_transitive }
+import ./rate { Interval, Rate, order_is_transitive, room_shrinks }
 import ./schedule { Schedule }
 import ./tree { Tree, mixes_are_best, same_edges_same_cost }
 
@@ -33,6 +33,8 @@ pub fn run(network: Network, range: Interval) -> History {
   }
 
   while schedule.next_rate() is some(rate) {
+    decreases now.room_above()
+
     // The tree is the best at the rate that the sweep has reached.
     invariant tree.adds_up(network) and tree.is_settled(network, now) and tree.has_room(network)
 
@@ -45,6 +47,7 @@ pub fn run(network: Network, range: Interval) -> History {
     invariant history.trees[history.trees.size - 1] == tree
 
     proof best_until_due(tree, network, schedule, now, rate)
+    proof room_shrinks(now, rate)
     proof stays_right(history, network, now, rate)
     spec tree_before = tree
     spec schedule_before = schedule

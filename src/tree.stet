@@ -58,6 +58,8 @@ pub fn Tree.settle(edit self, network: Network, edges: [Size], rate: Rate) -> Li
   @add_offers(network, edges, rate, edit offers)
   spec var waiting = offers.items()
   while offers.pop((a, b) => a < b) is some(offer) {
+    decreases (@costs.size - improved.size, offers.size)
+
     invariant @is_catching_up(network, rate)
     invariant @has_no_cycles(network, rate) and @has_room(network)
     invariant every edge, link in network.links {
@@ -66,7 +68,7 @@ pub fn Tree.settle(edit self, network: Network, edges: [Size], rate: Rate) -> Li
 
     invariant waiting == offers.items() and @can_use(network, offers.items(), rate)
     invariant is_heap(offers.items(), (a, b) => a < b)
-    invariant @has_finished(network, improved, rate)
+    invariant @has_finished(network, improved, rate) and improved.size <= @costs.size
     invariant @differs_only_at(old self, improved)
     invariant every node in improved { @is_better_at(node, old self, rate) }
 

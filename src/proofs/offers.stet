@@ -124,6 +124,7 @@ proof fn finishes_node(
   require before.is_least(network, before.line_by(link), rate)
 
   claim after.has_finished(network, nodes + [link.to], rate)
+  claim nodes.size < after.costs.size
 
   larger_never_beats(before.line(link.from), before.line_by(link), rate)
   prove before.is_final(network, link.from, rate)
@@ -144,5 +145,6 @@ proof fn finishes_node(
   }
 
   distinct_push(nodes, link.to, node => node)
+  pigeonhole_in_range(nodes + [link.to], node => node, 0, after.costs.size)
   prove after.lists_parents_first(network, nodes + [link.to])
 }

@@ -40,3 +40,24 @@ proof fn comes_from_an_edge(schedule: Schedule, slot: Int) {
     comes_from_an_edge(schedule, 2 * slot + 1)
   }
 }
+
+spec fn Schedule.due_count(self) -> Int {
+  claim result >= 0
+
+  range_list(0, @size()).sum(edge => if @due(edge) == @end { 0 } else { 1 })
+}
+
+proof fn one_less_is_due(before: Schedule, after: Schedule, edge: Int) {
+  require after.end == before.end, after.size() == before.size(), 0 <= edge < before.size()
+  require before.due(edge) != before.end, after.due(edge) == after.end
+  require every each in 0..before.size() { each == edge or after.due(each) == before.due(each) }
+
+  claim after.due_count() < before.due_count()
+
+  sum_differs_at(
+    range_list(0, before.size()),
+    edge,
+    each => if before.due(each) == before.end { 0 } else { 1 },
+    each => if after.due(each) == after.end { 0 } else { 1 },
+  )
+}
