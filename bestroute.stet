@@ -207,6 +207,17 @@ pub fn Atlas.swaps(self) -> [Swap] {
     swaps_lead_to(@history, rate)
   }
 
+  // No node is swapped unless it gets a faster route.
+  claim every swap in result { @network.changes_winner(swap.node, swap.rate) } by {
+    prove every at, rate in @history.breakpoints {
+      if @history.trees[at + 1].is_faster_at(swap.node, @history.trees[at]) {
+        @network.changes_winner(swap.node, rate)
+      }
+    } by {
+      speeds_up_at(self, at, swap.node)
+    }
+  }
+
   proof swaps_lead_to(@history, @range().low)
   prove @history.stage_at(@range().low) == 0
   @history.swaps

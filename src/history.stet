@@ -32,6 +32,7 @@ pub type History {
   claim rise_inside(@breakpoints, @range)
   claim every at, rate in @breakpoints { @trees[at + 1].speeds_up(@trees[at], rate) }
   claim are_in_turn(@trees[0].parents, @swaps)
+  claim all_save_time(@swaps, @trees, @breakpoints)
   claim lead_through(@swaps, @trees, @range.low, @breakpoints)
 
 // A history with one stage.
@@ -55,6 +56,7 @@ pub fn History.add_stage(edit self, rate: Rate, tree: Tree, improved: [Size]) {
     tree.has_parent(node) and @trees[@trees.size - 1].has_parent(node)
   }
 
+  proved require every node in improved { tree.is_faster_at(node, @trees[@trees.size - 1]) }
   proved require tree.parents != @trees[@trees.size - 1].parents
   proved require @start(@trees.size - 1).is_below(rate), rate.is_below(@range.high)
 
@@ -116,6 +118,7 @@ pub fn History.add_stage(edit self, rate: Rate, tree: Tree, improved: [Size]) {
 
   prove after_swaps(first, @swaps) == tree.parents
   proof lead_further(old self, added, tree, rate)
+  proof more_save_time(old self, added, tree, rate)
   @trees = proof_only(@trees + [tree])
 }
 
@@ -183,6 +186,19 @@ pub spec fn History.can_mix_in(
 ) -> Bool {
   @has_best_swaps(network) and every count in 0..=nodes.size {
     network.is_best_tree(mix(@trees[@trees.size - 1].parents, tree.parents, nodes[..count]), rate)
+  }
+}
+
+// Each swap's node is faster in the stage that starts at its rate than in the one before.
+spec fn all_save_time(swaps: [Swap], trees: [Tree], breakpoints: [Rate]) -> Bool {
+  opaque
+
+  every swap in swaps { saves_time(swap, trees, breakpoints) }
+}
+
+spec fn saves_time(swap: Swap, trees: [Tree], breakpoints: [Rate]) -> Bool {
+  any at, rate in breakpoints {
+    rate == swap.rate and at + 1 < trees.size and trees[at + 1].is_faster_at(swap.node, trees[at])
   }
 }
 

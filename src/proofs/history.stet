@@ -153,6 +153,24 @@ proof fn lead_further(history: History, added: [Swap], tree: Tree, rate: Rate) {
   }
 }
 
+proof fn more_save_time(history: History, added: [Swap], tree: Tree, rate: Rate) {
+  spec last = history.trees.size - 1
+  spec trees = history.trees + [tree]
+  spec breakpoints = history.breakpoints + [rate]
+
+  require every swap in added {
+    swap.rate == rate and tree.is_faster_at(swap.node, history.trees[last])
+  }
+
+  claim all_save_time(history.swaps + added, trees, breakpoints)
+
+  prove breakpoints[last] == rate and trees[last + 1] == tree and trees[last] == history.trees[last]
+  prove every swap in added { saves_time(swap, trees, breakpoints) }
+  prove every swap in history.swaps { saves_time(swap, trees, breakpoints) } by {
+    prove saves_time(swap, history.trees, history.breakpoints)
+  }
+}
+
 // A rate has the same order among the stages' starts as its stage has among the stages.
 pub proof fn stages_are_in_order(history: History, rate: Rate, stage: Int) {
   require history.range.has(rate), 0 <= stage < history.trees.size

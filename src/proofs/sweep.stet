@@ -76,8 +76,7 @@ proof fn is_breakpoint(before: Tree, after: Tree, network: Network, improved: [S
 
   claim improved.is_empty() or (after.speeds_up(before, rate) and after.parents != before.parents)
   claim every node in improved { after.has_parent(node) and before.has_parent(node) }
-
-  prove every node in improved { after.is_faster_at(node, before) }
+  claim every node in improved { after.is_faster_at(node, before) }
 
   if improved.size > 0 {
     prove after.is_faster_at(improved[0], before)
