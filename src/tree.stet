@@ -17,7 +17,8 @@ pub type Tree {
 }
 
 // An edge that would give the node at its end a better route. The least offer is taken first, so
-// a search updates each node only once. In a tie, a node keeps the edge that it has.
+// a search updates each node only once. In a tie, a node keeps the edge that it has, though it may
+// not if that edge is free.
 type Offer { total: i128, time: Int, is_swap: Bool, edge: Size }
 
 Offer is Ordered

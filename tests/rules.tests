@@ -149,6 +149,40 @@ test "one route may have all the money there is, and another all the time" {
   expect question.sweep().breakpoints() == [Rate(top, top - 1)]
 }
 
+test "a ring may have all the money and time there is" (graph: SmallGraph, source: SmallNode) {
+  var edges = model.edges_of(graph)
+  count = model.small_node_count
+  for from in 0..count {
+    money = (Int.max_value() - edges.sum(edge => edge.money)) / (count - from)
+    time = (Int.max_value() - edges.sum(edge => edge.time)) / (count - from)
+    edges.push(Edge { from, to: (from + 1) % count, money, time })
+  }
+
+  range = Interval(Rate(0), Rate.highest())
+  check_atlas(Question { node_count: count, edges, source, range })
+}
+
+test "a tie goes to the fastest route, or at the top of a range to the slowest" (
+  graph: SmallGraph,
+  source: SmallNode,
+  a: Quarters,
+  b: Quarters,
+) {
+  question = small_question(graph, source, a, b)
+  atlas = question.sweep()
+  for rival in model.all_routes(question.edges, source, most_edges: 3) {
+    trip = model.drive(question.edges, source, rival) else panic("it's a route")
+    for quarters in min(a, b)..=max(a, b) {
+      rate = Rate(quarters, 4)
+      route = atlas.route_at(trip.to, rate) else panic("it can be reached")
+      weight = model.weight(trip, rate.numerator, rate.denominator)
+      if question.weigh(route, trip.to, rate) < weight { continue }
+      is_top = quarters == max(a, b) and a != b
+      expect if is_top { route.cost.time >= trip.time } else { route.cost.time <= trip.time }
+    }
+  }
+}
+
 // Tries each rate at which a winner changes, and one between each two of those.
 fn check_explanations(question: Question, most_edges: Int) {
   atlas = question.sweep()
