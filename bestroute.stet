@@ -19,7 +19,8 @@ import ./src/rate as rates { order_is_transitive, same_rates_are_equal }
 import ./src/swap as swapping { after_swaps, are_in_turn, leave_best_trees, swaps_up_to }
 import ./src/sweep as sweeping
 import ./src/tree {
-  has_best_parents, has_best_route, no_route_beats, no_route_undercuts, route_is_real, stays_best,
+  follows_edge, has_best_parents, has_best_route, no_route_beats, no_route_undercuts, route_is_real,
+  stays_best,
 }
 
 pub type Problem = problem.Problem
@@ -324,6 +325,8 @@ fn Atlas.route_in(self, destination: Size, stage: Size) -> (Route, Size)? {
         and @history.trees[each].line(node) == @history.trees[each].line_by(link)
         and @history.trees[each].route(node)
           == @history.trees[each].route(link.from) + [parent.edge]
+    } by {
+      follows_edge(@history.trees[each], @network, node, parent.edge)
     }
 
     proof prepend(@network, parent.edge, edges.reversed(), destination)

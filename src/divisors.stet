@@ -55,9 +55,6 @@ proof fn divides_rest(a: Int, b: Int, c: Int, d: Int) {
     difference_is_coprime(a, b)
     is_multiple((a - b) * c, d, a * c / d - b * c / d)
     divides_rest(a - b, b, c, d)
-  } else {
-    prove a % a == 0 and b % a == 0
-    prove a == 1
   }
 }
 
@@ -74,7 +71,6 @@ pub proof fn lowest_terms_are_unique(a: Int, b: Int, c: Int, d: Int) {
     is_multiple(c * b, d, a)
     is_multiple(d * b, d, b)
     divides_rest(c, d, b, d)
-    prove b == d
   }
 }
 
@@ -88,15 +84,7 @@ pub proof fn sum_is_coprime(whole: Int, times: Int, top: Int, bottom: Int, facto
 
   claim is_coprime(total, bottom)
 
-  prove times >= 0 and top >= 0 and total >= 0
   prove every d in 2..=total + bottom { total % d != 0 or bottom % d != 0 } by {
-    if total % d == 0 and bottom % d == 0 {
-      prove bottom == bottom / d * d and total == total / d * d
-      is_multiple(times * top, d, total / d - whole * (bottom / d))
-      is_multiple(bottom * top, d, bottom / d * top)
-      divides_rest(times, bottom, top, d)
-      is_multiple(bottom * factor, d, bottom / d * factor)
-      prove d <= bottom <= bottom * factor
-    }
+    if total % d == 0 and bottom % d == 0 { divides_rest(times, bottom, top, d) }
   }
 }

@@ -5,7 +5,7 @@
 
 part proofs/schedule
 
-import ./rate { Rate, order_is_transitive }
+import ./rate { Rate }
 
 type Entry { rate: Rate, edge: Size }
 

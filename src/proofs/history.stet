@@ -203,5 +203,9 @@ pub proof fn swaps_lead_to(history: History, rate: Rate) {
 
   prove are_at(history.swaps, history.breakpoints)
   prove every swap in history.swaps { swap.rate.is_at_most(rate) == swap.rate.is_at_most(start) }
-  prove swaps_up_to(history.swaps, rate) == swaps_up_to(history.swaps, start)
+  filter_same(
+    history.swaps,
+    swap => swap.rate.is_at_most(rate),
+    swap => swap.rate.is_at_most(start),
+  )
 }

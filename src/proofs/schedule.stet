@@ -16,14 +16,7 @@ proof fn root_is_earliest(schedule: Schedule, slot: Int) {
 
   claim schedule.slots[1].rate.is_at_most(schedule.slots[slot].rate)
 
-  if slot > 1 {
-    root_is_earliest(schedule, slot / 2)
-    order_is_transitive(
-      schedule.slots[1].rate,
-      schedule.slots[slot / 2].rate,
-      schedule.slots[slot].rate,
-    )
-  }
+  if slot > 1 { root_is_earliest(schedule, slot / 2) }
 }
 
 proof fn comes_from_an_edge(schedule: Schedule, slot: Int) {

@@ -96,6 +96,16 @@ pub proof fn no_route_undercuts(tree: Tree, network: Network, rate: Rate, route:
   }
 }
 
+pub proof fn follows_edge(tree: Tree, network: Network, node: Int, edge: Int) {
+  require tree.adds_up(network), tree.has_parent(node), tree.parents[node] == edge
+
+  claim network.links.get(edge) is some(link)
+    and link.to == node
+    and tree.has(link.from)
+    and tree.line(node) == tree.line_by(link)
+    and tree.route(node) == tree.route(link.from) + [edge]
+}
+
 // A node's route is a real one, costs what the tree says, and keeps to the tree's edges.
 pub proof fn route_is_real(tree: Tree, network: Network, node: Int) {
   require tree.adds_up(network), tree.has(node)
