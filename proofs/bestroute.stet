@@ -272,7 +272,6 @@ proof fn stays_in_trees(atlas: Atlas, winner: Winner, node: Int, first: Int, las
     }
   } by {
     order_is_transitive(history.range.low, winner.rates.low, rate)
-    order_is_transitive(rate, winner.rates.high, history.range.high)
     same_rates_are_equal(rate, winner.rates.high)
     stages_are_in_order(history, rate, first)
     if last + 1 < history.trees.size { stages_are_in_order(history, rate, last + 1) }
@@ -297,7 +296,6 @@ proof fn breaks_ties(atlas: Atlas, route: Route, node: Int, stage: Int, rate: Ra
   own = route.cost.line()
   same_rates_are_equal(rate, history.range.high)
   same_rates_are_equal(history.range.low, history.range.high)
-  spans_stages(atlas, stage, stage)
   prove every rival: List<Int> {
     if network.is_route(rival, node) and network.line(rival).at(rate) == own.at(rate) {
       if rate == history.range.high and rate != history.range.low {
@@ -337,7 +335,6 @@ proof fn breakpoint_is_real(atlas: Atlas, at: Int) {
 
   claim atlas.is_breakpoint(history.breakpoints[at])
 
-  prove history.trees[at + 1].speeds_up(history.trees[at], history.breakpoints[at])
   prove every node in 0..atlas.network.node_count() {
     if history.trees[at + 1].is_faster_at(node, history.trees[at]) {
       atlas.network.changes_winner(node, history.breakpoints[at])

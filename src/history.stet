@@ -6,8 +6,8 @@ part proofs/history
 import ./network { Network }
 import ./rate { Interval, Rate, order_is_transitive }
 import ./swap as swapping {
-  Swap, after_swaps, are_in_turn, later_swaps_wait, leave_best_trees, leaves_best_tree, mix,
-  swaps_up_to, takes_its_turn,
+  Swap, after_swaps, are_in_turn, later_swaps_wait, leave_best_trees, mix, swaps_up_to,
+  takes_its_turn,
 }
 import ./tree { Tree }
 
@@ -66,7 +66,6 @@ pub fn History.add_stage(edit self, rate: Rate, tree: Tree, improved: [Size]) {
     if (old self).can_mix_in(network, tree, improved, rate) { @has_best_swaps(network) }
   }
 
-  proof rise_further(@breakpoints, @range, rate)
   proof all_are_past(self, rate)
   spec first = @trees[0].parents
   spec before = @trees[@trees.size - 1].parents
@@ -89,7 +88,6 @@ pub fn History.add_stage(edit self, rate: Rate, tree: Tree, improved: [Size]) {
 
     proof ends_with_last_tree(@arrivals[node], node, @trees)
     proof ends_with_last_tree(@arrivals[node], node, @trees + [tree])
-    proof records_stage(@arrivals[node], node, @trees, tree)
     old_edge = @arrivals[node].last()?.edge else panic("the same nodes are reached at every rate")
     new_edge = tree.parents[node] else panic("an improved node has a route")
 
@@ -99,13 +97,6 @@ pub fn History.add_stage(edit self, rate: Rate, tree: Tree, improved: [Size]) {
     prove not improved[..at].has(node)
     proof takes_its_turn(first, @swaps, swap)
     prove after_swaps(first, @swaps + [swap]) == mix(before, tree.parents, improved[..at + 1])
-    prove every network: Network {
-      if (old self).can_mix_in(network, tree, improved, rate) {
-        leave_best_trees(network, first, @swaps + [swap])
-      }
-    } by {
-      leaves_best_tree(network, first, @swaps, swap)
-    }
 
     spec added = added + [swap]
     @swaps.push(swap)

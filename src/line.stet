@@ -44,9 +44,6 @@ pub proof fn divides_total(line: Line, rate: Rate, divisor: Int) {
 
   claim line.at(rate) / divisor == numerator
   claim line.at(rate) / divisor * rate.denominator == line.at(rate) * denominator
-
-  prove rate.denominator == denominator * divisor and line.time == line.time / divisor * divisor
-  prove line.at(rate) == numerator * divisor
 }
 
 // As the rate rises, the faster of two lines never loses ground.

@@ -48,7 +48,6 @@ pub fn Network.new(node_count: Int, edges: [Edge], source: Int) -> Network fails
     invariant every link in links { link.from < node_count and link.to < node_count }
     invariant total.money == edges[..number].sum(each => each.money)
     invariant every listed in outgoing { are_edges(listed, number) }
-    invariant total.line() == total_of(links)
 
     if not (0 <= edge.from < node_count and 0 <= edge.to < node_count) {
       fail Problem.loose_edge(number)

@@ -111,10 +111,5 @@ pub proof fn room_shrinks(low: Rate, high: Rate) {
 
   scale = Int.max_value() * Int.max_value()
   steps = low.numerator * scale / low.denominator
-  prove low.denominator * high.denominator <= scale
-  prove steps * low.denominator <= low.numerator * scale
-  prove steps * low.denominator * high.denominator <= low.numerator * high.denominator * scale
   prove (steps + 1) * high.denominator * low.denominator <= high.numerator * scale * low.denominator
-  prove (steps + 1) * high.denominator <= high.numerator * scale
-  quotient_bound(high.numerator * scale, high.denominator, steps + 1)
 }

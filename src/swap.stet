@@ -41,11 +41,6 @@ pub proof fn takes_its_turn(tree: [Int?], swaps: [Swap], swap: Swap) {
   claim are_in_turn(tree, swaps + [swap])
   claim after_swaps(tree, swaps + [swap])
     == after_swaps(tree, swaps).with_item_at(swap.node, swap.new_edge)
-
-  prove (swaps + [swap])[..swaps.size] == swaps
-  prove every at, each in swaps { can_follow(tree, (swaps + [swap])[..at], each) } by {
-    prove (swaps + [swap])[..at] == swaps[..at]
-  }
 }
 
 // Swaps at a higher rate don't count toward a lower one.
@@ -79,14 +74,4 @@ pub spec fn leave_best_trees(network: Network, tree: [Int?], swaps: [Swap]) -> B
   every at, swap in swaps {
     network.is_best_tree(after_swaps(tree, swaps[..at + 1]), swap.rate)
   }
-}
-
-pub proof fn leaves_best_tree(network: Network, tree: [Int?], swaps: [Swap], swap: Swap) {
-  require leave_best_trees(network, tree, swaps)
-  require network.is_best_tree(after_swaps(tree, swaps + [swap]), swap.rate)
-
-  claim leave_best_trees(network, tree, swaps + [swap])
-
-  prove (swaps + [swap])[..swaps.size + 1] == swaps + [swap]
-  prove every at in 0..swaps.size { (swaps + [swap])[..at + 1] == swaps[..at + 1] }
 }

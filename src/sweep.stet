@@ -54,7 +54,6 @@ pub fn run(network: Network, range: Interval) -> History {
     due = schedule.take_due(rate)
     improved = tree.settle(network, due, rate)
     proof is_breakpoint(tree_before, tree, network, improved, rate)
-    proof order_is_transitive(rate, history.start(history.trees.size - 1), now)
     prove history.can_mix_in(network, tree, improved, rate) by {
       mixes_are_best(tree_before, tree, network, improved, rate)
     }

@@ -18,17 +18,6 @@ spec fn agrees(arrivals: [Arrival], node: Int, trees: [Tree]) -> Bool {
   }
 }
 
-proof fn rise_further(rates: [Rate], range: Interval, rate: Rate) {
-  require rise_inside(rates, range)
-  require (rates.last() else range.low).is_below(rate), rate.is_below(range.high)
-
-  claim rise_inside(rates + [rate], range)
-
-  last = rates.last() else range.low
-  order_is_transitive(rate, range.low, last)
-  prove every each in rates { each.is_below(rate) } by { order_is_transitive(rate, each, last) }
-}
-
 // The node takes this edge in this stage, and didn't have it in the stage before.
 spec fn is_change(arrival: Arrival, node: Int, trees: [Tree]) -> Bool {
   trees.get(arrival.stage) is some(tree)
@@ -51,8 +40,6 @@ proof fn ends_with_last_tree(arrivals: [Arrival], node: Int, trees: [Tree]) {
   claim if records(arrivals, node, trees) {
     edge_before(arrivals, arrivals.size) == trees[trees.size - 1].parents[node]
   }
-
-  if records(arrivals, node, trees) { prove is_position(arrivals, arrivals.size, trees.size - 1) }
 }
 
 // A new stage needs an arrival just if the node's edge has changed.
@@ -64,19 +51,6 @@ proof fn records_stage(arrivals: [Arrival], node: Int, trees: [Tree], tree: Tree
       records(arrivals, node, trees + [tree])
     } else if tree.parents[node] is some(edge) {
       records(arrivals + [Arrival { stage: trees.size, edge }], node, trees + [tree])
-    }
-  }
-
-  if records(arrivals, node, trees) {
-    ends_with_last_tree(arrivals, node, trees)
-    prove every arrival in arrivals { arrival.stage < trees.size }
-    prove every arrival in arrivals { is_change(arrival, node, trees + [tree]) }
-    if tree.parents[node] == trees[trees.size - 1].parents[node] {
-      prove agrees(arrivals, node, trees + [tree])
-    } else if tree.parents[node] is some(edge) {
-      arrival = Arrival { stage: trees.size, edge }
-      prove is_change(arrival, node, trees + [tree])
-      prove agrees(arrivals + [arrival], node, trees + [tree])
     }
   }
 }
@@ -91,10 +65,6 @@ proof fn found_at(arrivals: [Arrival], node: Int, trees: [Tree], past: Int, stag
   claim stage < end <= trees.size
   claim every each in stage..end { trees[each].parents[node] == edge_before(arrivals, past) }
   claim end == trees.size or trees[end].parents[node] != edge_before(arrivals, past)
-
-  prove agrees(arrivals, node, trees)
-  prove past == arrivals.size or is_change(arrivals[past], node, trees)
-  prove every each in stage..end { is_position(arrivals, past, each) }
 }
 
 // The swaps up to each stage's start turn the first tree into that stage's.
@@ -116,16 +86,7 @@ proof fn all_are_past(history: History, rate: Rate) {
   claim every swap in history.swaps { swap.rate.is_below(rate) }
   claim after_swaps(history.trees[0].parents, history.swaps) == history.trees[last].parents
 
-  prove every stage in 0..=last { history.start(stage).is_below(rate) } by {
-    order_is_transitive(rate, history.start(stage), history.start(last))
-  }
-
-  prove are_at(history.swaps, history.breakpoints)
   prove every each in history.breakpoints { each.is_at_most(history.start(last)) }
-  prove every swap in history.swaps { swap.rate.is_at_most(history.start(last)) }
-  prove every swap in history.swaps { swap.rate.is_below(rate) } by {
-    order_is_transitive(rate, swap.rate, history.start(last))
-  }
 
   prove swaps_up_to(history.swaps, history.start(last)) == history.swaps
 }
@@ -142,8 +103,6 @@ proof fn lead_further(history: History, added: [Swap], tree: Tree, rate: Rate) {
 
   all_are_past(history, rate)
   prove are_at(history.swaps, history.breakpoints)
-  prove swaps[history.swaps.size].rate == rate
-  prove are_at(swaps, history.breakpoints + [rate])
   prove every swap in swaps { swap.rate.is_at_most(rate) }
   prove swaps_up_to(swaps, rate) == swaps
   prove every stage, each in history.trees {
@@ -163,12 +122,6 @@ proof fn more_save_time(history: History, added: [Swap], tree: Tree, rate: Rate)
   }
 
   claim all_save_time(history.swaps + added, trees, breakpoints)
-
-  prove breakpoints[last] == rate and trees[last + 1] == tree and trees[last] == history.trees[last]
-  prove every swap in added { saves_time(swap, trees, breakpoints) }
-  prove every swap in history.swaps { saves_time(swap, trees, breakpoints) } by {
-    prove saves_time(swap, history.trees, history.breakpoints)
-  }
 }
 
 // A rate has the same order among the stages' starts as its stage has among the stages.
@@ -201,8 +154,6 @@ pub proof fn swaps_lead_to(history: History, rate: Rate) {
     stages_are_in_order(history, rate, at + 1)
   }
 
-  prove are_at(history.swaps, history.breakpoints)
-  prove every swap in history.swaps { swap.rate.is_at_most(rate) == swap.rate.is_at_most(start) }
   filter_same(
     history.swaps,
     swap => swap.rate.is_at_most(rate),

@@ -53,12 +53,9 @@ proof fn costs_at_most_all(network: Network, edges: [Int], count: Int) {
 
   claim network.line(edges).money <= total.money and network.line(edges).time <= total.time
 
-  if count == 0 {
-    if edges.size > 0 { prove edges[0] < count }
-  } else if edges.find(count - 1) is some(at) {
-    distinct_without(edges, at, edge => edge)
+  if edges.find(count - 1) is some(at) {
     costs_at_most_all(network, edges.without(at), count - 1)
-  } else {
+  } else if count > 0 {
     costs_at_most_all(network, edges, count - 1)
   }
 }
@@ -72,6 +69,5 @@ pub proof fn simple_route_fits(network: Network, edges: [Int], edge: Int) {
   claim network.is_simple(edges + [edge])
   claim longer == network.line(edges).plus(network.links[edge].cost.line()) and longer.fits()
 
-  distinct_push(edges, edge, each => each)
   costs_at_most_all(network, edges + [edge], network.links.size)
 }
