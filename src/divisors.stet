@@ -21,13 +21,10 @@ pub proof fn gcd_cancels(a: Int, b: Int, gcd: Int) {
 
   claim is_coprime(a / gcd, b / gcd)
 
-  prove a == a / gcd * gcd and b == b / gcd * gcd
   prove every d in 2..=a / gcd + b / gcd { a / gcd % d != 0 or b / gcd % d != 0 } by {
     if a / gcd % d == 0 and b / gcd % d == 0 {
       is_multiple(a, d * gcd, a / gcd / d)
-      is_multiple(b, d * gcd, b / gcd / d)
       prove gcd < d * gcd <= b
-      prove gcd % (d * gcd) == 0
     }
   }
 }

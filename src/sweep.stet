@@ -11,7 +11,7 @@ part proofs/sweep
 
 import ./cost { break_even }
 import ./history { History }
-import ./line { faster_gains, larger_never_beats }
+import ./line { faster_gains }
 import ./network { Link, Network, are_edges }
 import ./rate { Interval, Rate, order_is_transitive, room_shrinks }
 import ./schedule { Schedule }
@@ -101,12 +101,6 @@ fn reschedule(edit schedule: Schedule, tree: Tree, network: Network, edges: [Siz
   for edge in edges {
     (faster, current) = tree.shortcut(network, edge) else continue
     if faster.is_cheaper(current, schedule.rate_of(edge)) {
-      prove every now: Rate {
-        if tree.is_settled(network, now) { faster.money >= current.money }
-      } by {
-        if faster.money < current.money { larger_never_beats(faster.line(), current.line(), now) }
-      }
-
       rate = break_even(faster, current)
       prove every now: Rate {
         if tree.is_settled(network, now) { now.is_below(rate) }

@@ -62,14 +62,19 @@ pub fn Tree.settle(edit self, network: Network, edges: [Size], rate: Rate) -> Li
     decreases (@costs.size - improved.size, offers.size)
 
     invariant @is_catching_up(network, rate)
+
+    // No route has a cycle, so no sum overflows.
     invariant @has_no_cycles(network, rate) and @has_room(network)
+
+    // A node that has been updated won't be again, so the search ends.
+    invariant @has_finished(network, improved, rate) and improved.size <= @costs.size
+
     invariant every edge, link in network.links {
       if @is_improved_by(link, rate) { @has_offer(network, offers.items(), edge, rate) }
     }
 
     invariant waiting == offers.items() and @can_use(network, offers.items(), rate)
     invariant is_heap(offers.items(), (a, b) => a < b)
-    invariant @has_finished(network, improved, rate) and improved.size <= @costs.size
     invariant @differs_only_at(old self, improved)
     invariant every node in improved { @is_better_at(node, old self, rate) }
 
@@ -127,7 +132,6 @@ fn Tree.add_offers(self, network: Network, edges: [Size], rate: Rate, edit offer
   }
 
   for at, edge in edges {
-    invariant @can_use(network, offers.items(), rate) and is_heap(offers.items(), (a, b) => a < b)
     invariant every each, link in network.links {
       if @has_offer(network, (old offers).items(), each, rate)
           or (edges[..at].has(each) and @is_improved_by(link, rate)) {

@@ -86,8 +86,6 @@ proof fn all_are_past(history: History, rate: Rate) {
   claim every swap in history.swaps { swap.rate.is_below(rate) }
   claim after_swaps(history.trees[0].parents, history.swaps) == history.trees[last].parents
 
-  prove every each in history.breakpoints { each.is_at_most(history.start(last)) }
-
   prove swaps_up_to(history.swaps, history.start(last)) == history.swaps
 }
 

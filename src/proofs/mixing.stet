@@ -39,8 +39,6 @@ proof fn new_route_is_ready(halfway: Halfway, network: Network, rate: Rate, node
 
   if halfway.after.parents[node] is some(edge) {
     from = network.links[edge].from
-    prove halfway.after.route(node) == halfway.after.route(from) + [edge]
-    prove network.is_in(edge, halfway.parents)
     new_route_is_ready(halfway, network, rate, from)
   }
 }
@@ -62,22 +60,15 @@ proof fn mixed_route_is_real(halfway: Halfway, network: Network, rate: Rate, nod
 
   if halfway.waiting.has(node) and before.parents[node] is some(edge) {
     from = network.links[edge].from
-    prove before.route(node) == before.route(from) + [edge]
     mixed_route_is_real(halfway, network, rate, from)
     prove route == halfway.route(network, from) + [edge]
     prove route[..route.size - 1] == halfway.route(network, from)
-    prove network.is_in(edge, halfway.parents)
-    simple_route_fits(network, halfway.route(network, from), edge)
     step = network.links[edge].cost.line()
     prove before.line(node).at(rate) == before.line(from).at(rate) + step.at(rate)
-    prove network.line(route).at(rate)
-      == network.line(halfway.route(network, from)).at(rate) + step.at(rate)
   } else {
-    prove route == halfway.after.route(node)
     route_is_real(halfway.after, network, node)
     route_is_simple(halfway.after, network, node)
     new_route_is_ready(halfway, network, rate, node)
-    prove network.line(route) == halfway.after.line(node)
   }
 }
 
@@ -98,7 +89,6 @@ proof fn halfway_is_best(halfway: Halfway, network: Network, rate: Rate) {
       route_is_real(halfway.before, network, node)
       mixed_route_is_real(halfway, network, rate, node)
       pigeonhole_in_range(halfway.route(network, node), edge => edge, 0, network.links.size)
-      prove network.is_best(halfway.route(network, node), node, rate)
     }
   }
 }

@@ -94,19 +94,6 @@ proof fn stays_least(
   require took_offer(before, after, network, edge, rate), before.is_least(network, line, rate)
 
   claim after.is_least(network, line, rate)
-
-  taken = network.links[edge]
-  prove not before.line_by(taken).beats(line, rate)
-  prove every link in network.links {
-    if after.is_improved_by(link, rate) { not after.line_by(link).beats(line, rate) }
-  } by {
-    if link.from == taken.to {
-      larger_never_beats(after.line(link.from), after.line_by(link), rate)
-    } else {
-      prove after.line(link.from) == before.line(link.from)
-      prove before.is_improved_by(link, rate)
-    }
-  }
 }
 
 proof fn finishes_node(
@@ -127,8 +114,6 @@ proof fn finishes_node(
   claim nodes.size < after.costs.size
 
   larger_never_beats(before.line(link.from), before.line_by(link), rate)
-  prove before.is_final(network, link.from, rate)
-  prove not before.is_final(network, link.to, rate)
   prove every node in 0..before.costs.size {
     if before.is_final(network, node, rate) { after.is_final(network, node, rate) }
   } by {
@@ -136,15 +121,6 @@ proof fn finishes_node(
   }
 
   stays_least(before, after, network, edge, before.line_by(link), rate)
-  prove after.is_final(network, link.to, rate) and after.node_before(network, link.to) == link.from
-  prove before.lists_parents_first(network, nodes)
-  prove every node in nodes {
-    node != link.to
-      and before.node_before(network, node) != link.to
-      and after.node_before(network, node) == before.node_before(network, node)
-  }
 
-  distinct_push(nodes, link.to, node => node)
   pigeonhole_in_range(nodes + [link.to], node => node, 0, after.costs.size)
-  prove after.lists_parents_first(network, nodes + [link.to])
 }

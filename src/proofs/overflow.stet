@@ -29,11 +29,6 @@ proof fn starts_without_cycles(tree: Tree, network: Network, rate: Rate) {
   } by {
     route_is_real(tree, network, node)
     route_is_simple(tree, network, node)
-    prove every edge in tree.route(node) {
-      tree.comes_before(network.start_of(edge), node, rate)
-    } by {
-      larger_never_beats(tree.line(network.start_of(edge)), tree.line(node), rate)
-    }
   }
 }
 
@@ -44,28 +39,15 @@ proof fn makes_no_cycle(before: Tree, after: Tree, network: Network, edge: Size,
   claim after.has_no_cycles(network, rate)
 
   link = network.links[edge]
-  prove before.has_no_cycle_at(network, link.from, rate)
-  simple_route_fits(network, before.route(link.from), edge)
   larger_never_beats(before.line(link.from), before.line_by(link), rate)
-  prove after.comes_before(link.from, link.to, rate)
   prove every each in before.route(link.from) {
     after.comes_before(network.start_of(each), link.to, rate)
-  } by {
-    prove before.comes_before(network.start_of(each), link.from, rate)
   }
 
-  prove after.route(link.to) == before.route(link.from) + [edge]
-  prove after.has_no_cycle_at(network, link.to, rate)
   prove every node in 0..after.costs.size {
     if after.has(node) and node != link.to { after.has_no_cycle_at(network, node, rate) }
   } by {
-    prove after.route(node) == before.route(node) and after.line(node) == before.line(node)
     prove before.has_no_cycle_at(network, node, rate)
-    prove every each in before.route(node) {
-      after.comes_before(network.start_of(each), node, rate)
-    } by {
-      prove before.comes_before(network.start_of(each), node, rate)
-    }
   }
 }
 
@@ -75,9 +57,6 @@ proof fn leaves_room(tree: Tree, network: Network, rate: Rate) {
   claim tree.has_room(network)
 
   prove every edge, link in network.links { tree.line_by(link).fits() } by {
-    if tree.has(link.from) {
-      prove tree.has_no_cycle_at(network, link.from, rate)
-      simple_route_fits(network, tree.route(link.from), edge)
-    }
+    if tree.has(link.from) { simple_route_fits(network, tree.route(link.from), edge) }
   }
 }

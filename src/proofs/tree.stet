@@ -41,22 +41,16 @@ proof fn keeps_catching_up(before: Tree, after: Tree, network: Network, edge: Si
 
   link = network.links[edge]
   prove link.to != link.from
-  prove link.to != network.source
-  prove after.is_joined(network)
   prove every node, parent in after.parents {
     if parent is some(each) { after.is_current_or_behind(network, node, each, rate) }
   } by {
     if parent is some(each) and node != link.to {
       other = network.links[each]
-      prove before.parents[node] == parent and after.line(node) == before.line(node)
-      prove after.route(node) == before.route(node)
-      prove before.is_current_or_behind(network, node, each, rate)
       if other.from == link.to {
         prove after.line(other.from).beats(before.line(other.from), rate)
         prove after.line_by(other).beats(before.line_by(other), rate)
       } else {
         prove after.line(other.from) == before.line(other.from)
-        prove after.route(other.from) == before.route(other.from)
       }
     }
   }
@@ -122,7 +116,6 @@ pub proof fn route_is_real(tree: Tree, network: Network, node: Int) {
     from = network.links[edge].from
     route_is_real(tree, network, from)
     prove tree.route(node) == tree.route(from) + [edge]
-    prove tree.route(node)[..tree.route(node).size - 1] == tree.route(from)
   }
 }
 
@@ -141,7 +134,6 @@ proof fn route_is_simple(tree: Tree, network: Network, node: Int) {
   if tree.parents[node] is some(edge) {
     from = network.links[edge].from
     route_is_simple(tree, network, from)
-    prove tree.route(node) == tree.route(from) + [edge]
     distinct_push(tree.route(from), edge, each => each)
   }
 }
