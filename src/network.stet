@@ -63,7 +63,12 @@ pub fn Network.new(node_count: Int, edges: [Edge], source: Int) -> Network fails
   Network { source, links, outgoing }
 }
 
-pub fn Network.node_count(self) -> Size { @outgoing.size }
+pub fn Network.node_count(self) -> Size {
+  // The package's claims count nodes by this too, so it needs a claim of its own.
+  claim result == @outgoing.size
+
+  @outgoing.size
+}
 
 pub fn Network.checked_node(self, node: Int) -> Size fails Problem {
   if not 0 <= node < @node_count() { fail Problem.no_such_node(node) }
