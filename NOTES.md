@@ -21,6 +21,9 @@
 5. The rates that explain my route are all the rates in the range at which no route beats it, and no
    others.
 6. No number is rounded or wraps around. Input that's too large is refused.
+7. The swaps turn the tree at the low end of the range into the best one at any rate, one edge at a
+   time, and there's a best tree after each.
+8. No breakpoint is listed where nothing changes, for the tree or for a destination.
 
 ## Other rules
 - At a breakpoint, `route_at` and `tree_at` give the faster route, which is the one that wins just

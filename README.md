@@ -55,7 +55,7 @@ demo/main.stet is a longer example, with named towns and hourly rates. Build it 
 - A node takes up to 90 bytes even if it has no edges, so `sweep` refuses more than 10,000,000. For
   a larger graph, pass it a higher `max_nodes`.
 - An interval includes both of its ends, so neighbors share their breakpoint.
-- Bad input fails with a `Problem` that says what's wrong.
+- Bad input to a call fails with a `Problem` that says what's wrong.
 
 ## Speed
 
@@ -71,19 +71,47 @@ costs, over all rates. On one core:
 
 ## What's proved
 
-These hold for every graph and range, in each call that returns:
+These hold for every graph and range.
+
+**Routes**
 - A route from `routes_to` or `route_at` leads from the source to the destination, and its cost is
   what its edges add up to. You're told that there's no route only if there is none.
 - No other route is cheaper, at the rate that you asked about or at any rate in the listed interval.
 - A destination's intervals run from one end of the range to the other, and each starts where the
   one before it ends. The routes on both sides of a breakpoint cost exactly the same there.
+- Each winner takes more money and less time than the one before it. Its interval is more than a
+  single rate, unless the range is one.
+- Of the cheapest routes at a rate, `route_at` gives a fastest one. At the top of a range that's
+  more than a single rate, it gives a slowest one.
 - `explain` gives all the rates in the range at which no route is cheaper than yours, and no others.
-- `cost.at(rate)` is exactly `money + rate * time`.
-- `sweep`, `routes_to`, `route_at` and `explain` refuse bad input, and nothing else.
 
-These are only tested, mostly against a plain search on generated graphs:
-- Every call ends, and none panics. Sums are checked for overflow as they run, and the limit on
-  costs is meant to keep that from happening.
-- Fractions are in lowest terms. An interval is more than a single rate unless the range is one, each
-  route is faster than the one before it, and ties go as NOTES.md says.
-- What `tree_at`, `swaps` and `breakpoints` return.
+**The tree**
+- Following the edges of `tree_at` back from any node that can be reached gives a best route to it.
+  The source and the other nodes have no edge. It's the route that `route_at` gives, and that
+  `routes_to` lists from that rate on.
+- `breakpoints` has, in rising order, just the rates strictly inside the range at which some node
+  has two best routes that take different times.
+- Starting from the tree at the low end, the `swaps` up to any rate give `tree_at` of that rate.
+  They come in order of rate, each is at a breakpoint, and each breakpoint has one.
+- A swap replaces the edge that its node has by then with another, and leaves a best tree. A node is
+  only swapped at a rate where its best route gets faster, and at most once there.
+
+**Numbers and limits**
+- `cost.at(rate)` is exactly `money + rate * time`, and `cost.add` is exact or else refused.
+- Rates and totals are in lowest terms, so `==` is true of two just when they're the same number.
+- Every call ends, and none panics. In particular, the limit on costs keeps every sum from
+  overflowing.
+- `sweep`, `routes_to`, `route_at`, `explain`, `tree_at`, `Rate` and `Interval` refuse bad input,
+  and nothing else.
+
+The proofs say nothing about time or memory. A graph that's too large for your machine still stops
+the program, and so can a node count alone if you raise `max_nodes` that far.
+
+These are only tested:
+- Which `Problem` a refusal gives, how values are printed, and `to_float`.
+- That a node keeps its edge when another only ties with it. It may not if its edge is free.
+- That three shapes of graph don't take quadratic time, and that 10,000,000 nodes can be swept.
+
+One thing is checked at run time, in your own code. If you write a record yourself, a
+`Cost { … }` with a negative part or an `Interval { … }` that runs backward panics there.
+`Interval(low, high)` refuses with a `Problem` instead.
