@@ -126,12 +126,13 @@ test "a chosen route that circles until its cost overflows is refused" {
 
 test "a node keeps its edge if another one only ties with it" {
   // At 1, the way through node 2 catches up, just as the way through node 1 gets as fast.
+  (money, time) = each((1, 1), (0, 1), (1, 0))
   edges = [
     Edge { from: 0, to: 1, money: 0, time: 5 },
     Edge { from: 0, to: 1, money: 4, time: 1 },
     Edge { from: 0, to: 2, money: 4, time: 1 },
-    Edge { from: 2, to: 3, money: 1, time: 1 },
-    Edge { from: 1, to: 3, money: 1, time: 1 },
+    Edge { from: 2, to: 3, money, time },
+    Edge { from: 1, to: 3, money, time },
   ]
 
   atlas = sweep(4, edges, source: 0, Interval(Rate(0), Rate(2)))

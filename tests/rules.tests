@@ -86,6 +86,17 @@ fn check_swaps(question: Question, atlas: Atlas) {
   expect rates == atlas.breakpoints()
 }
 
+// Expects that a swapped node would do worse by its old edge, unless that edge is free.
+fn check_ties(question: Question, atlas: Atlas) {
+  for swap in atlas.swaps() {
+    edge = question.edges[swap.old_edge]
+    if edge.money == 0 and edge.time == 0 { continue }
+    before = atlas.route_at(edge.from, swap.rate) else panic("the old edge was in the tree")
+    route = atlas.route_at(swap.node, swap.rate) else panic("a swapped node has a route")
+    expect route.cost.time < before.cost.time + edge.time
+  }
+}
+
 // Expects that the breakpoints are the rates at which some destination's route changes.
 fn check_breakpoints(question: Question, atlas: Atlas) {
   var changes = List<Rate>()
@@ -103,6 +114,7 @@ fn check_atlas(question: Question) {
   atlas = question.sweep()
   for node in 0..question.node_count { check_winners(question, atlas, node) }
   check_swaps(question, atlas)
+  check_ties(question, atlas)
   check_breakpoints(question, atlas)
 }
 
