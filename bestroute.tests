@@ -77,8 +77,8 @@ test "a route can be looked up by its rate" {
 test "a destination has to be a node" {
   atlas = sweep_roads(Rate(0), Rate(10))
   node = each(-1, 4)
-  expect atlas.routes_to(node) fails :no_such_node(_)
-  expect atlas.route_at(node, Rate(1)) fails :no_such_node(_)
+  expect atlas.routes_to(node) fails Problem.no_such_node(named) and named == node
+  expect atlas.route_at(node, Rate(1)) fails Problem.no_such_node(named) and named == node
 }
 
 test "a winning route is explained by its interval" {
