@@ -53,7 +53,8 @@ pub fn Rate.is_below(self, other: Rate) -> Bool {
 pub fn Rate.to_float(self) -> F64 { F64(@numerator) / F64(@denominator) }
 
 // The rates from low to high, including both. They may be equal.
-pub data Interval { low: Rate, high: Rate } where not high.is_below(low)
+pub data Interval { low: Rate, high: Rate }
+  claim @low.is_at_most(@high)
 
 Interval is Shown {
   fn text(self) -> Text { "{@low} to {@high}" }
