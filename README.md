@@ -47,6 +47,7 @@ demo/main.stet is a longer example, with named towns and hourly rates. Build it 
 | `route.cost.at(rate)` | The route's total, as an exact fraction |
 | `route.cost.add(other)` | The cost of two routes together. It's refused if a sum is over 2^63 - 1 |
 | `Rate(25, 2)`, `Rate.highest()` | The rate 25/2, and a rate that no breakpoint is above |
+| `Interval(low, high)` | The rates from `low` to `high`. It's refused if it runs backward |
 
 - Nodes are numbered from 0, and an edge's number is its index in your list. Edges are one-way.
   Loops, parallel edges and costs of 0 are fine.
@@ -99,6 +100,7 @@ These hold for every graph and range.
 **Numbers and limits**
 - `cost.at(rate)` is exactly `money + rate * time`, and `cost.add` is exact or else refused.
 - Rates and totals are in lowest terms, so `==` is true of two just when they're the same number.
+- No interval runs backward.
 - Every call ends, and none panics. In particular, the limit on costs keeps every sum from
   overflowing.
 - `sweep`, `routes_to`, `route_at`, `explain`, `tree_at`, `Rate` and `Interval` refuse bad input,
@@ -112,6 +114,6 @@ These are only tested:
 - That a node keeps its edge when another only ties with it. It may not if its edge is free.
 - That three shapes of graph don't take quadratic time, and that 10,000,000 nodes can be swept.
 
-One thing is checked at run time, in your own code. If you write a record yourself, a
-`Cost { … }` with a negative part or an `Interval { … }` that runs backward panics there.
-`Interval(low, high)` refuses with a `Problem` instead.
+One thing is checked at run time, in your own code. If you build or change a `Cost` yourself, a
+negative part panics there. So check a number from outside with `Amount.of(n)`, which is none if it's
+negative. No such check is needed for an `Edge`, since `sweep` refuses a bad one.

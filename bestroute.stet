@@ -118,7 +118,7 @@ pub fn Atlas.routes_to(self, destination: Int) -> List<Winner> fails Problem {
     proof replaced_for_speed(self, route, node, last_stage)
     proof spans_stages(self, stage, last_stage)
     proof wins_stages(self, route, node, stage, last_stage)
-    interval = Interval { low: @history.start_of(stage), high: @history.start_of(last_stage + 1) }
+    interval = Interval(@history.start_of(stage), @history.start_of(last_stage + 1))
     proof stays_in_trees(self, Winner { rates: interval, route }, node, stage, last_stage)
     winners.push(Winner { rates: interval, route })
     stage = last_stage + 1
@@ -174,7 +174,7 @@ pub fn Atlas.explain(self, chosen: [Int]) -> Interval? fails Problem {
   proof closest_between(self, chosen, destination, low, high)
   if @winner_in(destination, @history.stage_at(low)).cost.is_cheaper(cost, low) { return none }
   prove @network.is_best(chosen, destination, low)
-  Interval { low, high }
+  Interval(low, high)
 }
 
 // The range that was swept.

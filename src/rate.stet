@@ -53,8 +53,10 @@ pub fn Rate.is_below(self, other: Rate) -> Bool {
 pub fn Rate.to_float(self) -> F64 { F64(@numerator) / F64(@denominator) }
 
 // The rates from low to high, including both. They may be equal.
-pub data Interval { low: Rate, high: Rate }
+pub type Interval { pub readonly low: Rate, pub readonly high: Rate }
   claim @low.is_at_most(@high)
+
+Interval is Equal
 
 Interval is Shown {
   fn text(self) -> Text { "{@low} to {@high}" }
