@@ -8,8 +8,19 @@
 - **What if only a rate outside the range explains a route?** The answer is that no rate does, since
   only the range was traced.
 - **How many nodes are too many?** SPEC.md gives no limit, but a node count alone can ask for more
-  memory than there is. The limit is 10,000,000, which fit in a gigabyte, unless the caller passes
-  another.
+  memory than there is. The limit is 10,000,000, unless the caller passes another. So many fit in a
+  gigabyte without edges, and take about 3 GB when joined in one road. Edges have no limit.
+- **How fast does a long toll road have to be?** SPEC.md gives no size or speed. A sweep updates
+  every route that changes, so a road with a different toll on each stretch takes quadratic time
+  (README.md, Speed). Sweeping the parts of a graph apart, where all routes pass through one node,
+  would mend a single road, but not two side by side with ramps between them.
+- **Must a node keep a free edge in a tie?** It may be swapped to an edge that's just as good,
+  depending on the order of the edges. No cost or breakpoint changes, but `swaps` is longer than it
+  has to be. Keeping the edge isn't always possible, since free edges can form a cycle, so it would
+  take a search for one at each such tie.
+- **Should a caller be able to write a `Cost`?** They can, and a negative part panics in their code.
+  It could come only from a call that refuses one, as a `Rate` or an `Interval` does, but then
+  `Cost {}` and `Cost { money: 5 }` would stop compiling.
 
 ## Rules that must always hold
 1. At any rate in the range, the listed route costs exactly what a fresh shortest-path search would

@@ -60,15 +60,21 @@ demo/main.stet is a longer example, with named towns and hourly rates. Build it 
 
 ## Speed
 
-A sweep does a little work each time that any node's route changes, but it only stores the swaps.
-Routes are put together when you ask for them. bench/main.stet times a square grid with random
-costs, over all rates. On one core:
+A swap changes the route to its node, and to every node beyond it. The sweep then looks again at
+each edge that leaves any of those nodes, but it only stores the swap. Routes are put together when
+you ask for them. bench/main.stet times a square grid with random costs, over all rates. On one
+core:
 
 | Nodes | Edges | Swaps | The sweep | Memory | Listing the far corner's routes |
 |-|-|-|-|-|-|
 | 10,000 | 39,600 | 11,523 | 45 ms | 7 MB | 0.3 ms |
 | 90,000 | 358,800 | 114,100 | 2.3 s | 70 MB | 3 ms |
 | 490,000 | 1,957,200 | 671,898 | 40 s | 350 MB | 19 ms |
+
+So the time is quadratic if many swaps, at different rates, each have much of the graph beyond them.
+A road of 50,000 stretches, each with a toll lane at a price of its own, takes about a minute. Three
+nodes take 12 s if 10,000 edges win in turn on the first leg, and the second has 10,000 too. A
+narrower range helps, since only the swaps inside it are made.
 
 ## What's proved
 
@@ -88,8 +94,8 @@ These hold for every graph and range.
 
 **The tree**
 - Following the edges of `tree_at` back from any node that can be reached gives a best route to it.
-  The source and the other nodes have no edge. It's the route that `route_at` gives, and that
-  `routes_to` lists from that rate on.
+  It's the route that `route_at` gives, and that `routes_to` lists from that rate on. The source has
+  no edge, and nor has a node that can't be reached.
 - `breakpoints` has, in rising order, just the rates strictly inside the range at which some node
   has two best routes that take different times.
 - Starting from the tree at the low end, the `swaps` up to any rate give `tree_at` of that rate.
@@ -111,9 +117,11 @@ the program, and so can a node count alone if you raise `max_nodes` that far.
 
 These are only tested:
 - Which `Problem` a refusal gives, how values are printed, and `to_float`.
-- That a node keeps its edge when another only ties with it. It may not if its edge is free.
-- That three shapes of graph don't take quadratic time, and that 10,000,000 nodes can be swept.
+- That a node keeps its edge when another only ties with it. It may not if its edge is free, costing
+  no money and no time.
+- That three shapes of graph don't take quadratic time. Others do, as Speed says above.
+- That `max_nodes` is 10,000,000 by default, and that so many nodes can be swept.
 
 One thing is checked at run time, in your own code. If you build or change a `Cost` yourself, a
-negative part panics there. So check a number from outside with `Amount.of(n)`, which is none if it's
-negative. No such check is needed for an `Edge`, since `sweep` refuses a bad one.
+negative part panics there. So check a number from outside with `Amount.of(n)`, which is none if
+it's negative. No such check is needed for an `Edge`, since `sweep` refuses a bad one.

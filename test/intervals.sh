@@ -1,6 +1,6 @@
 #!/bin/sh
-# A caller can only get an Interval from a call, which refuses one that runs backward. Writing one by
-# hand would skip that check, so it doesn't compile.
+# A caller can only get an Interval from a call, which refuses one that runs backward. Writing one
+# by hand would skip that check, so it doesn't compile.
 set -eu
 
 mkdir -p tmp
