@@ -1,26 +1,7 @@
 # Notes
 
 ## Open questions
-- **May a rate be negative?** SPEC.md doesn't say. It's refused, since an edge could then cost less
-  than nothing, and there might be no best route.
-- **Are costs whole numbers?** They're taken to be, in a unit that the user picks, such as cents and
-  seconds. That's what lets a breakpoint be an exact fraction.
-- **What if only a rate outside the range explains a route?** The answer is that no rate does, since
-  only the range was traced.
-- **How many nodes are too many?** SPEC.md gives no limit, but a node count alone can ask for more
-  memory than there is. The limit is 10,000,000, unless the caller passes another. So many fit in a
-  gigabyte without edges, and take about 3 GB when joined in one road. Edges have no limit.
-- **How fast does a long toll road have to be?** SPEC.md gives no size or speed. A sweep updates
-  every route that changes, so a road with a different toll on each stretch takes quadratic time
-  (README.md, Speed). Sweeping the parts of a graph apart, where all routes pass through one node,
-  would mend a single road, but not two side by side with ramps between them.
-- **Must a node keep a free edge in a tie?** It may be swapped to an edge that's just as good,
-  depending on the order of the edges. No cost or breakpoint changes, but `swaps` is longer than it
-  has to be. Keeping the edge isn't always possible, since free edges can form a cycle, so it would
-  take a search for one at each such tie.
-- **Should a caller be able to write a `Cost`?** They can, and a negative part panics in their code.
-  It could come only from a call that refuses one, as a `Rate` or an `Interval` does, but then
-  `Cost {}` and `Cost { money: 5 }` would stop compiling.
+None.
 
 ## Rules that must always hold
 1. At any rate in the range, the listed route costs exactly what a fresh shortest-path search would
@@ -35,8 +16,19 @@
 7. The swaps turn the tree at the low end of the range into the best one at any rate, one edge at a
    time, and there's a best tree after each.
 8. No breakpoint is listed where nothing changes, for the tree or for a destination.
+9. A loss is never negative, and is exactly what fresh shortest-path searches would give. A survey's
+   loss is the sum of all its travelers' losses.
+10. The closest rates, and the rates within an allowance, are all such rates in the range and no
+    others, for a route or a survey.
+11. With an allowance of 0, a route gets just the rates that explain it.
+12. The order of a survey's trips changes no answer, and a trip with three travelers is the same as
+    three trips.
+13. A refused trip leaves the survey as it was.
+14. A survey keeps no sweep in memory, and its time doesn't grow with the square of its trips.
 
 ## Other rules
+- A negative rate is refused, since an edge could then cost less than nothing.
+- Answers keep to the range that was swept. If only a rate outside it explains a route, none does.
 - At a breakpoint, `route_at` and `tree_at` give the faster route, which is the one that wins just
   above it. The same goes for a tie at the low end of the range.
 - A tie at the high end of the range isn't a breakpoint, and the slower route is listed there,
@@ -48,4 +40,12 @@
 - The route from the source to itself has no edges, and wins on the whole range.
 - A chosen route may have cycles. It's refused if its money or its time adds up to more than 2^63 -
   1.
-- Asking for a route or a tree at a rate outside the range is refused.
+- Asking for a route, a tree or a loss at a rate outside the range is refused.
+- An allowance is a whole amount of money, and a negative one is refused. So is a question whose
+  answer would end at a rate with a numerator over 2^63 - 1, in lowest terms.
+- A trip is refused if its route is bad, it has fewer than 1 traveler, its sweep's range isn't the
+  survey's, or it would take the survey's travelers, money or time over 2^63 - 1. For that limit,
+  each traveler counts the most money of their own route and the winners listed for their
+  destination, and likewise the most time.
+- If a trip has several faults, the reason is the first in that list. A bad route is also named
+  before a bad rate or allowance.
