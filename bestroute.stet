@@ -8,11 +8,12 @@ pub module
 must not panic
 must terminate
 
-part proofs/bestroute
+part trips, proofs/bestroute
 
 import ./src/cost
 import ./src/history { History, are_at, rise_inside, stages_are_in_order, swaps_lead_to }
 import ./src/line { faster_gains, speed_has_a_price }
+import ./src/loss { Choice }
 import ./src/network { Network, best_between, is_valid_graph, prepend }
 import ./src/problem
 import ./src/rate as rates { order_is_transitive, same_rates_are_equal }

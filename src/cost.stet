@@ -19,6 +19,14 @@ Fraction is Shown {
   }
 }
 
+// Puts a fraction in lowest terms.
+internal fn fraction(numerator: i128, denominator: Positive) -> Fraction {
+  require numerator >= 0
+
+  divisor = Int(numerator % denominator).gcd(denominator)
+  Fraction { numerator: numerator / divisor, denominator: denominator / divisor }
+}
+
 // An approximation, for display.
 pub fn Fraction.to_float(self) -> F64 { F64(@numerator) / F64(@denominator) }
 

@@ -35,3 +35,8 @@ test "costs add up to the largest Int, and a larger sum is refused" {
   most = each(Cost { money: top }, Cost { time: top })
   expect most.add(most) fails :costs_too_large
 }
+
+test "a fraction is put in lowest terms, even if its numerator is too large for an Int" {
+  expect "{fraction(0, 7)}, {fraction(12, 4)}, {fraction(10, 4)}" == "0, 3, 5/2"
+  expect "{fraction(i128(Int.max_value()) * 6, 4)}" == "27670116110564327421/2"
+}

@@ -1,5 +1,5 @@
 // Slow, plain answers to compare the package with, and graphs to ask about. It's written from
-// SPEC.md, and calls none of the package's code.
+// SPEC.md and NOTES.md, and calls none of the package's code.
 import random
 import ../src/network { Edge }
 
@@ -72,4 +72,32 @@ pub fn search(node_count: Int, edges: [Edge], source: Int, top: Int, bottom: Int
 
     if is_done { return least }
   }
+}
+
+// What a route costs at the rate top/bottom, less what a fresh search finds, times bottom.
+pub fn loss(
+  node_count: Int,
+  edges: [Edge],
+  source: Int,
+  route: [Int],
+  top: Int,
+  bottom: Int,
+) -> i128 {
+  trip = drive(edges, source, route) else panic("the route's edges don't join up")
+  least = search(node_count, edges, source, top, bottom)[trip.to] else panic("it has a route")
+  weight(trip, top, bottom) - least
+}
+
+// A drive from the source that takes a random edge at each node, and so may have cycles.
+pub fn random_route(seed: u64, edges: [Edge], source: Int) -> List<Int> {
+  var rng = random.new(seed), route = List<Int>(), node = source
+  for _ in 0..rng.below(5) {
+    exits =
+      List.filled_by(edges.size, number => number).filter(number => edges[number].from == node)
+    number = rng.choice(exits) else break
+    route.push(number)
+    node = edges[number].to
+  }
+
+  route
 }

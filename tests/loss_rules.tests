@@ -1,0 +1,61 @@
+// Tests the rules about losses in NOTES.md through the public interface, against the plain model.
+import bestroute { Atlas, Edge, Fraction, Interval, Rate }
+import ./model { SmallGraph, SmallNode }
+
+type Quarters = Int where 0 <= it <= 20
+
+data Trip { node_count: Int, edges: List<Edge>, source: Int, route: List<Int> }
+
+fn range_of(a: Quarters, b: Quarters) -> Interval {
+  Interval(Rate(min(a, b), 4), Rate(max(a, b), 4))
+}
+
+fn small_trip(graph: SmallGraph, source: SmallNode, seed: u64) -> Trip {
+  edges = model.edges_of(graph)
+  route = model.random_route(seed, edges, source)
+  Trip { node_count: model.small_node_count, edges, source, route }
+}
+
+fn random_trip(seed: u64, cost_limit: Int) -> Trip {
+  edges = model.random_edges(seed, node_count: 6, edge_count: 40, limit: cost_limit)
+  source = Int(seed % 6)
+  Trip { node_count: 6, edges, source, route: model.random_route(seed +% 1, edges, source) }
+}
+
+fn Trip.sweep(self, range: Interval) -> Atlas {
+  bestroute.sweep(@node_count, @edges, @source, range)
+}
+
+// The loss by a fresh search, times the rate's denominator.
+fn Trip.loss(self, rate: Rate) -> i128 {
+  model.loss(@node_count, @edges, @source, @route, rate.numerator, rate.denominator)
+}
+
+// The rates in the range that are whole twelfths, which include both of its ends.
+fn twelfths(range: Interval) -> List<Rate> {
+  List.filled_by(61, n => Rate(n, 12)).filter(rate => range.has(rate))
+}
+
+fn check_loss(trip: Trip, rate: Rate, loss: Fraction) {
+  expect loss.numerator >= 0
+  expect loss.numerator * rate.denominator == trip.loss(rate) * loss.denominator
+}
+
+fn check_route(trip: Trip, range: Interval) {
+  atlas = trip.sweep(range)
+  for rate in twelfths(range) { check_loss(trip, rate, atlas.loss_at(trip.route, rate)) }
+}
+
+test "routes in small graphs keep the rules" (
+  graph: SmallGraph,
+  source: SmallNode,
+  seed: u64,
+  a: Quarters,
+  b: Quarters,
+) {
+  check_route(small_trip(graph, source, seed), range_of(a, b))
+}
+
+test "routes with many rivals keep the rules" (seed: u64, a: Quarters, b: Quarters) {
+  check_route(random_trip(seed, cost_limit: each(6, 1000)), range_of(each(0, a), b))
+}

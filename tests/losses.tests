@@ -1,0 +1,56 @@
+// Worked cases for the loss of a route.
+import bestroute { Atlas, Edge, Interval, Rate }
+
+const top = Int.max_value()
+
+// Edges 0 and 1 break even at 1/4, and edges 2 and 5 at 1/2. Edges 3 and 4 never win.
+const roads: List<Edge> = [
+  Edge { from: 0, to: 1, money: 2, time: 35 },
+  Edge { from: 0, to: 1, money: 7, time: 15 },
+  Edge { from: 1, to: 2, money: 1, time: 20 },
+  Edge { from: 0, to: 1, money: 6, time: 25 },
+  Edge { from: 0, to: 1, money: 5, time: 35 },
+  Edge { from: 1, to: 2, money: 6, time: 10 },
+]
+
+fn up_to(high: Int) -> Interval { Interval(Rate(0), Rate(high)) }
+
+fn sweep_roads(source: Int = 0, range: Interval = up_to(2)) -> Atlas {
+  bestroute.sweep(3, roads, source, range)
+}
+
+// One edge has all the time there is, and the other all the money.
+fn sweep_extremes() -> Atlas {
+  edges = [
+    Edge { from: 0, to: 1, money: 0, time: top },
+    Edge { from: 0, to: 1, money: top, time: 0 },
+  ]
+  bestroute.sweep(2, edges, source: 0, up_to(top))
+}
+
+test "a route that no rate explains has a loss at each rate in the range" {
+  atlas = sweep_roads()
+  expect atlas.explain([3]) is none
+  expect "{atlas.loss_at([3], Rate(0))}" == "4"
+  expect "{atlas.loss_at([3], Rate(1, 3))}" == "7/3"
+  expect "{atlas.loss_at([3], Rate(2))}" == "19"
+  expect atlas.loss_at([3], Rate(3)) fails :rate_out_of_range
+  expect sweep_roads(range: Interval(Rate(1), Rate(2)))
+    .loss_at([3], Rate(0)) fails :rate_out_of_range
+}
+
+test "a loss may be too large for an Int" {
+  expect sweep_extremes().loss_at([0], Rate(top)).numerator == i128(top) * top - top
+}
+
+test "a bad route is refused, as it is by explain" {
+  atlas = sweep_roads()
+  expect atlas.loss_at([2], each(Rate(1), Rate(3))) fails :broken_route(0)
+  expect atlas.loss_at([0, 6], Rate(1)) fails :no_such_edge(6)
+}
+
+test "a route that circles until its cost overflows is refused" {
+  atlas = bestroute.sweep(1, [Edge { from: 0, to: 0, money: top, time: 0 }], source: 0, up_to(1))
+  expect atlas.loss_at([0], Rate(1)).numerator == top
+  expect atlas.loss_at([0, 0], Rate(1)) fails :costs_too_large
+}

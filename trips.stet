@@ -1,0 +1,26 @@
+// How far a chosen route is from being the best. Its loss at a rate is what it costs there, less
+// what the best route to the same place costs.
+part of bestroute
+
+// A chosen route's loss at a rate. The route is given as it is to `explain`.
+pub fn Atlas.loss_at(self, chosen: [Int], rate: Rate) -> Fraction fails Problem {
+  loss.loss_at(@trip(chosen), rate)
+}
+
+// A chosen route that has been checked.
+type Trip { atlas: read Atlas, destination: Size, cost: Cost }
+
+Trip is Choice {
+  fn range(self) -> Interval { @atlas.range() }
+
+  fn chosen(self) -> Cost { @cost }
+
+  fn best_at(self, rate: Rate) -> Cost {
+    @atlas.winner_in(@destination, @atlas.history.stage_at(rate)).cost
+  }
+}
+
+fn Atlas.trip(self, chosen: [Int]) -> Trip fails Problem {
+  (destination, cost) = @network.follow(chosen)
+  Trip { atlas: self, destination, cost }
+}
