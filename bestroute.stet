@@ -33,6 +33,7 @@ pub type Cost = cost.Cost
 pub type Fraction = cost.Fraction
 pub type Edge = network.Edge
 pub type Swap = swapping.Swap
+pub type Closest = loss.Closest
 
 // The numbers of a route's edges, from the source on, and their total cost.
 pub data Route { edges: List<Int>, cost: Cost }

@@ -7,6 +7,11 @@ pub fn Atlas.loss_at(self, chosen: [Int], rate: Rate) -> Fraction fails Problem 
   loss.loss_at(@trip(chosen), rate)
 }
 
+// All the rates in the range at which a chosen route's loss is least, and that loss.
+pub fn Atlas.closest_rates(self, chosen: [Int]) -> Closest fails Problem {
+  loss.closest_rates(@trip(chosen))
+}
+
 // A chosen route that has been checked.
 type Trip { atlas: read Atlas, destination: Size, cost: Cost }
 

@@ -1,5 +1,5 @@
 // Tests the rules about losses in NOTES.md through the public interface, against the plain model.
-import bestroute { Atlas, Edge, Fraction, Interval, Rate }
+import bestroute { Atlas, Closest, Edge, Fraction, Interval, Rate }
 import ./model { SmallGraph, SmallNode }
 
 type Quarters = Int where 0 <= it <= 20
@@ -41,9 +41,32 @@ fn check_loss(trip: Trip, rate: Rate, loss: Fraction) {
   expect loss.numerator * rate.denominator == trip.loss(rate) * loss.denominator
 }
 
+// The ends of an interval, and the rates a hair to each side of them. A loss is convex, so if an
+// answer is right at these, it's right at every other rate.
+fn around(rates: Interval, range: Interval) -> List<Rate> {
+  hair = 1_000_000
+  var near = List<Rate>()
+  for end in [rates.low, rates.high] {
+    expect range.has(end)
+    for top in max(end.numerator * hair - 1, 0)..=end.numerator * hair + 1 {
+      near.push(Rate(top, end.denominator * hair))
+    }
+  }
+
+  near.filter(rate => range.has(rate))
+}
+
+fn check_closest(trip: Trip, range: Interval, closest: Closest) {
+  for rate in twelfths(range) + around(closest.rates, range) {
+    excess = trip.loss(rate) * closest.loss.denominator - closest.loss.numerator * rate.denominator
+    expect if closest.rates.has(rate) { excess == 0 } else { excess > 0 }
+  }
+}
+
 fn check_route(trip: Trip, range: Interval) {
   atlas = trip.sweep(range)
   for rate in twelfths(range) { check_loss(trip, rate, atlas.loss_at(trip.route, rate)) }
+  check_closest(trip, range, atlas.closest_rates(trip.route))
 }
 
 test "routes in small graphs keep the rules" (

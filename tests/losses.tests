@@ -1,5 +1,5 @@
 // Worked cases for the loss of a route.
-import bestroute { Atlas, Edge, Interval, Rate }
+import bestroute { Atlas, Closest, Edge, Interval, Rate }
 
 const top = Int.max_value()
 
@@ -43,14 +43,36 @@ test "a loss may be too large for an Int" {
   expect sweep_extremes().loss_at([0], Rate(top)).numerator == i128(top) * top - top
 }
 
+fn shown(closest: Closest) -> Text { "{closest.rates}, losing {closest.loss}" }
+
+fn closest(route: List<Int>) -> Text { shown(sweep_roads().closest_rates(route)) }
+
+test closest {
+  [3]    => "1/4 to 1/4, losing 3/2"
+  [4]    => "0 to 1/4, losing 3"
+  [1, 2] => "1/4 to 1/2, losing 0"
+  []     => "0 to 2, losing 0"
+}
+
+test "the closest rates keep to the range" {
+  above = sweep_roads(range: Interval(Rate(1), Rate(2)))
+  expect shown(above.closest_rates([3])) == "1 to 1, losing 9"
+  below = sweep_roads(range: Interval(Rate(0), Rate(1, 5)))
+  expect shown(below.closest_rates([3])) == "1/5 to 1/5, losing 2"
+  single = sweep_roads(range: Interval(Rate(1, 4), Rate(1, 4)))
+  expect shown(single.closest_rates([3])) == "1/4 to 1/4, losing 3/2"
+}
+
 test "a bad route is refused, as it is by explain" {
   atlas = sweep_roads()
   expect atlas.loss_at([2], each(Rate(1), Rate(3))) fails :broken_route(0)
   expect atlas.loss_at([0, 6], Rate(1)) fails :no_such_edge(6)
+  expect atlas.closest_rates([2]) fails :broken_route(0)
 }
 
 test "a route that circles until its cost overflows is refused" {
   atlas = bestroute.sweep(1, [Edge { from: 0, to: 0, money: top, time: 0 }], source: 0, up_to(1))
   expect atlas.loss_at([0], Rate(1)).numerator == top
   expect atlas.loss_at([0, 0], Rate(1)) fails :costs_too_large
+  expect atlas.closest_rates([0, 0]) fails :costs_too_large
 }
