@@ -12,6 +12,12 @@ pub fn Atlas.closest_rates(self, chosen: [Int]) -> Closest fails Problem {
   loss.closest_rates(@trip(chosen))
 }
 
+// All the rates in the range at which a chosen route loses at most this much money, or none if
+// there are no such rates. It's refused if an end of the interval is too large to be a Rate.
+pub fn Atlas.rates_within(self, chosen: [Int], allowance: Int) -> Interval? fails Problem {
+  loss.rates_within(@trip(chosen), allowance)
+}
+
 // A chosen route that has been checked.
 type Trip { atlas: read Atlas, destination: Size, cost: Cost }
 

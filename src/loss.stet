@@ -4,7 +4,7 @@
 // chosen ones, and rises once they're faster.
 import ./cost as costs { Cost, Fraction, break_even }
 import ./problem { Problem }
-import ./rate { Interval, Rate }
+import ./rate { Amount, Interval, Rate }
 
 // The route that one traveler chose, or those of many travelers added together.
 pub trait Choice {
@@ -31,6 +31,39 @@ pub fn closest_rates<C: Choice>(choice: C) -> Closest {
   high = first_within(choice, choice.chosen().time - 1)
   rates = Interval(low.rate, high.rate) catch _ { panic("the best routes only get faster") }
   Closest { rates, loss: low.loss(choice.chosen()) }
+}
+
+pub fn rates_within<C: Choice>(choice: C, allowance: Int) -> Interval? fails Problem {
+  if allowance < 0 { fail Problem.negative_allowance(allowance) }
+  least = first_within(choice, choice.chosen().time)
+  if not least.is_allowed(choice.chosen(), allowance) { return none }
+  Interval(lowest_allowed(choice, least, allowance), highest_allowed(choice, least, allowance))
+}
+
+// Goes down from a rate that's within the allowance, to the last that is.
+fn lowest_allowed<C: Choice>(choice: C, inside: Sample, allowance: Amount) -> Rate fails Problem {
+  chosen = choice.chosen()
+  low = sample(choice, choice.range().low)
+  if low.is_allowed(chosen, allowance) { return low.rate }
+  (outside, _) = narrow(choice, low, inside, each => each.is_allowed(chosen, allowance))
+  rate_of_loss(chosen, outside.best, allowance)
+}
+
+// Goes up from a rate that's within the allowance, to the last that is.
+fn highest_allowed<C: Choice>(choice: C, inside: Sample, allowance: Amount) -> Rate fails Problem {
+  chosen = choice.chosen()
+  high = sample(choice, choice.range().high)
+  if high.is_allowed(chosen, allowance) { return high.rate }
+  (_, outside) = narrow(choice, inside, high, each => not each.is_allowed(chosen, allowance))
+  rate_of_loss(chosen, outside.best, allowance)
+}
+
+// The rate at which the chosen cost is just this much above another. There has to be one.
+fn rate_of_loss(chosen: Cost, best: Cost, loss: Amount) -> Rate fails Problem {
+  money = i128(loss) + best.money - chosen.money
+  time = chosen.time - best.time
+  exact = costs.fraction(money.abs(), time.abs())
+  Rate(Int.of(exact.numerator) else fail Problem.rate_too_large, exact.denominator)
 }
 
 // The lowest rate whose best routes take at most this much time, or else the end of the range.
@@ -78,4 +111,8 @@ fn sample<C: Choice>(choice: C, rate: Rate) -> Sample {
 
 fn Sample.loss(self, chosen: Cost) -> Fraction {
   costs.fraction(chosen.scaled(@rate) - @best.scaled(@rate), @rate.denominator)
+}
+
+fn Sample.is_allowed(self, chosen: Cost, allowance: Amount) -> Bool {
+  chosen.scaled(@rate) - @best.scaled(@rate) <= i128(allowance) * @rate.denominator
 }

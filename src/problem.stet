@@ -15,6 +15,8 @@ pub type Problem =
   // Holds a position in the route.
   | broken_route(Int)
   | costs_too_large
+  | negative_allowance(Int)
+  | rate_too_large
 
 Problem is Shown {
   fn text(self) -> Text {
@@ -30,6 +32,8 @@ Problem is Shown {
       :negative_cost(edge) => "edge {edge} has a negative cost"
       :broken_route(step) => "step {step} of the route doesn't start where the route has got to"
       :costs_too_large => "the edges' money or their time adds up to more than 2^63 - 1"
+      :negative_allowance(allowance) => "the allowance is {allowance}, and can't be negative"
+      :rate_too_large => "the answer ends at a rate whose numerator is more than 2^63 - 1"
     }
   }
 }

@@ -63,10 +63,29 @@ fn check_closest(trip: Trip, range: Interval, closest: Closest) {
   }
 }
 
+// Allowances on both sides of the least loss, and some that reach past several breakpoints.
+fn allowances(closest: Closest) -> List<Int> {
+  least = Int(closest.loss.numerator / closest.loss.denominator)
+  [0, 1, 3, 10, 100, 1000].map(extra => least + extra)
+}
+
+fn check_allowed(trip: Trip, range: Interval, closest: Closest, allowance: Int, answer: Interval?) {
+  for rate in twelfths(range) + around(closest.rates, range) + around(answer else range, range) {
+    is_allowed = trip.loss(rate) <= i128(allowance) * rate.denominator
+    expect is_allowed == (answer is some(rates) and rates.has(rate))
+  }
+}
+
 fn check_route(trip: Trip, range: Interval) {
   atlas = trip.sweep(range)
   for rate in twelfths(range) { check_loss(trip, rate, atlas.loss_at(trip.route, rate)) }
-  check_closest(trip, range, atlas.closest_rates(trip.route))
+  closest = atlas.closest_rates(trip.route)
+  check_closest(trip, range, closest)
+  for allowance in allowances(closest) {
+    check_allowed(trip, range, closest, allowance, atlas.rates_within(trip.route, allowance))
+  }
+
+  expect atlas.rates_within(trip.route, 0) == atlas.explain(trip.route)
 }
 
 test "routes in small graphs keep the rules" (

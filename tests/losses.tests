@@ -63,11 +63,61 @@ test "the closest rates keep to the range" {
   expect shown(single.closest_rates([3])) == "1/4 to 1/4, losing 3/2"
 }
 
+fn listed(rates: Interval?) -> Text { rates.map(found => "{found}") else "none" }
+
+fn allowed(route: List<Int>, allowance: Int) -> Text {
+  listed(sweep_roads().rates_within(route, allowance))
+}
+
+test allowed {
+  [3], 1    => "none"
+  [3], 2    => "1/5 to 3/10"
+  [3], top  => "0 to 2"
+  [4], 2    => "none"
+  [4], 3    => "0 to 1/4"
+  [4], 8    => "0 to 1/2"
+  [1, 2], 0 => "1/4 to 1/2"
+  [1, 2], 1 => "1/5 to 3/5"
+  [], 0     => "0 to 2"
+}
+
+test "the rates within an allowance keep to the range" {
+  atlas = sweep_roads(range: Interval(Rate(1), Rate(2)))
+  expect listed(atlas.rates_within([3], 10)) == "1 to 11/10"
+  expect listed(atlas.rates_within([3], 8)) == "none"
+}
+
+test "a negative allowance is refused" {
+  expect sweep_roads().rates_within([3], -1) fails :negative_allowance(-1)
+}
+
+// Edge 0 takes 2 in time, and edge 1 takes 2^62 in money.
+fn sweep_steep_toll(high: Int = top) -> Atlas {
+  edges = [
+    Edge { from: 0, to: 1, money: 0, time: 2 },
+    Edge { from: 0, to: 1, money: 1 << 62, time: 0 },
+  ]
+
+  bestroute.sweep(2, edges, source: 0, up_to(high))
+}
+
+test "an end is refused only if its numerator is too large in lowest terms" {
+  expect sweep_steep_toll().rates_within([0], 1 << 62) == up_to(1 << 62)
+  expect sweep_steep_toll().rates_within([0], (1 << 62) + 1) fails :rate_too_large
+  expect sweep_steep_toll().rates_within([0], (1 << 62) - 1) == Interval(Rate(0), Rate(top, 2))
+  expect sweep_extremes().rates_within([0], top) == up_to(2)
+}
+
+test "an end that's too large doesn't matter if it's beyond the range" {
+  expect sweep_steep_toll(high: 1 << 62).rates_within([0], (1 << 62) + 1) == up_to(1 << 62)
+}
+
 test "a bad route is refused, as it is by explain" {
   atlas = sweep_roads()
   expect atlas.loss_at([2], each(Rate(1), Rate(3))) fails :broken_route(0)
   expect atlas.loss_at([0, 6], Rate(1)) fails :no_such_edge(6)
   expect atlas.closest_rates([2]) fails :broken_route(0)
+  expect atlas.rates_within([2], each(1, -1)) fails :broken_route(0)
 }
 
 test "a route that circles until its cost overflows is refused" {
@@ -75,4 +125,5 @@ test "a route that circles until its cost overflows is refused" {
   expect atlas.loss_at([0], Rate(1)).numerator == top
   expect atlas.loss_at([0, 0], Rate(1)) fails :costs_too_large
   expect atlas.closest_rates([0, 0]) fails :costs_too_large
+  expect atlas.rates_within([0, 0], 1) fails :costs_too_large
 }
