@@ -8,9 +8,10 @@ pub module
 must not panic
 must terminate
 
-part trips, proofs/bestroute
+part trips, survey, proofs/bestroute
 
 import ./src/cost
+import ./src/envelope { Envelope, EnvelopeSum }
 import ./src/history { History, are_at, rise_inside, stages_are_in_order, swaps_lead_to }
 import ./src/line { faster_gains, speed_has_a_price }
 import ./src/loss { Choice }

@@ -35,3 +35,16 @@ fn Atlas.trip(self, chosen: [Int]) -> Trip fails Problem {
   (destination, cost) = @network.follow(chosen)
   Trip { atlas: self, destination, cost }
 }
+
+// The costs of the winners that `routes_to` lists for the trip's destination. It doesn't call that,
+// since on a long road all their edges would take much more memory than the atlas.
+fn Trip.winners(self) -> Envelope {
+  var winners = Envelope(), stage: Size = 0
+  while stage <= @atlas.history.last_stage() {
+    (route, last_stage) = @atlas.route_in(@destination, stage) else panic("the trip got there")
+    winners.push(@atlas.history.start_of(stage), route.cost)
+    stage = last_stage + 1
+  }
+
+  winners
+}

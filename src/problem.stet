@@ -17,6 +17,9 @@ pub type Problem =
   | costs_too_large
   | negative_allowance(Int)
   | rate_too_large
+  | too_few_travelers(Int)
+  | different_range
+  | survey_too_large
 
 Problem is Shown {
   fn text(self) -> Text {
@@ -34,6 +37,9 @@ Problem is Shown {
       :costs_too_large => "the edges' money or their time adds up to more than 2^63 - 1"
       :negative_allowance(allowance) => "the allowance is {allowance}, and can't be negative"
       :rate_too_large => "the answer ends at a rate whose numerator is more than 2^63 - 1"
+      :too_few_travelers(count) => "the trip has {count} travelers, and needs at least 1"
+      :different_range => "the range that was swept isn't the survey's"
+      :survey_too_large => "the survey's travelers, money or time would be more than 2^63 - 1"
     }
   }
 }

@@ -13,4 +13,7 @@ test message {
   :costs_too_large        => "the edges' money or their time adds up to more than 2^63 - 1"
   :negative_allowance(-1) => "the allowance is -1, and can't be negative"
   :rate_too_large         => "the answer ends at a rate whose numerator is more than 2^63 - 1"
+  :too_few_travelers(0)   => "the trip has 0 travelers, and needs at least 1"
+  :different_range        => "the range that was swept isn't the survey's"
+  :survey_too_large       => "the survey's travelers, money or time would be more than 2^63 - 1"
 }

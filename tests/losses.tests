@@ -1,5 +1,5 @@
-// Worked cases for the loss of a route.
-import bestroute { Atlas, Closest, Edge, Interval, Rate }
+// Worked cases for the loss of a route, and of a survey.
+import bestroute { Atlas, Closest, Edge, Interval, Rate, Survey }
 
 const top = Int.max_value()
 
@@ -126,4 +126,82 @@ test "a route that circles until its cost overflows is refused" {
   expect atlas.loss_at([0, 0], Rate(1)) fails :costs_too_large
   expect atlas.closest_rates([0, 0]) fails :costs_too_large
   expect atlas.rates_within([0, 0], 1) fails :costs_too_large
+}
+
+test "an empty survey loses nothing anywhere" {
+  survey = Survey(up_to(2))
+  expect survey.traveler_count() == 0 and "{survey.loss_at(Rate(1, 3))}" == "0"
+  expect shown(survey.closest_rates()) == "0 to 2, losing 0"
+  expect survey.rates_within(0) == up_to(2)
+  expect survey.loss_at(Rate(3)) fails :rate_out_of_range
+  expect survey.rates_within(-1) fails :negative_allowance(-1)
+}
+
+// One traveler took edge 0 from node 0, and two took edge 5 from node 1.
+fn check_three_travelers(survey: Survey) {
+  expect survey.traveler_count() == 3 and "{survey.loss_at(Rate(0))}" == "10"
+  expect shown(survey.closest_rates()) == "1/4 to 1/2, losing 5"
+  expect listed(survey.rates_within(4)) == "none"
+  expect listed(survey.rates_within(6)) == "1/5 to 11/20"
+}
+
+test "a survey can be asked between trips from different sources" {
+  var survey = Survey(up_to(2))
+  survey.add(sweep_roads(), [0])
+  survey.add(sweep_roads(source: 1), [5])
+  expect shown(survey.closest_rates()) == "1/4 to 1/4, losing 5/2"
+  survey.add(sweep_roads(source: 1), [5])
+  check_three_travelers(survey)
+}
+
+test "a refused trip leaves the survey as it was" {
+  var survey = Survey(up_to(2))
+  survey.add(sweep_roads(source: 1), [5], travelers: 2)
+  survey.add(sweep_roads(), [0])
+  check_three_travelers(survey)
+  expect survey.add(sweep_roads(), [0], travelers: 0) fails :too_few_travelers(0)
+  check_three_travelers(survey)
+  expect survey.add(sweep_roads(source: 1), [0]) fails :broken_route(0)
+  check_three_travelers(survey)
+  expect survey.add(sweep_roads(range: up_to(3)), [0]) fails :different_range
+  check_three_travelers(survey)
+
+  // There's room for their money, at 7 each, but not for their time.
+  expect survey.add(sweep_roads(), [0], travelers: top / 10) fails :survey_too_large
+  check_three_travelers(survey)
+}
+
+test "a trip with several faults is refused for the first" {
+  var survey = Survey(up_to(3))
+  expect survey.add(sweep_roads(), [6], travelers: -1) fails :no_such_edge(6)
+  expect survey.add(sweep_roads(), [0], travelers: -1) fails :too_few_travelers(-1)
+  expect survey.add(sweep_roads(), [0], travelers: top) fails :different_range
+}
+
+test "a survey takes as many travelers as fit in an Int" {
+  var survey = Survey(up_to(2))
+  survey.add(sweep_roads(), [], travelers: top)
+  expect survey.add(sweep_roads(), []) fails :survey_too_large
+  expect survey.traveler_count() == top
+}
+
+test "a winner's money counts toward the limit, though nobody chose it" {
+  var survey = Survey(up_to(top))
+  survey.add(sweep_steep_toll(), [0])
+  expect survey.add(sweep_steep_toll(), [0]) fails :survey_too_large
+  expect survey.rates_within(1 << 62) == up_to(1 << 62)
+  expect survey.rates_within((1 << 62) + 1) fails :rate_too_large
+}
+
+test "a route that only ties at the top of the range isn't listed, so it doesn't count" {
+  var survey = Survey(up_to(1 << 61))
+  survey.add(sweep_steep_toll(high: 1 << 61), [0], travelers: 2)
+  expect survey.closest_rates().rates == up_to(1 << 61)
+}
+
+test "a survey may have all the money and time there is" {
+  var survey = Survey(up_to(top))
+  survey.add(sweep_extremes(), [each(0, 1)])
+  expect survey.loss_at(Rate(1)).numerator == 0 and survey.rates_within(top) is not none
+  expect survey.add(sweep_roads(range: up_to(top)), [0]) fails :survey_too_large
 }
