@@ -1,10 +1,10 @@
 // Tests the rules about losses in NOTES.md through the public interface, against the plain model.
-import bestroute { Atlas, Closest, Edge, Fraction, Interval, Rate }
+import bestroute { Atlas, Closest, Edge, Fraction, Interval, Rate, Survey }
 import ./model { SmallGraph, SmallNode }
 
 type Quarters = Int where 0 <= it <= 20
 
-data Trip { node_count: Int, edges: List<Edge>, source: Int, route: List<Int> }
+data Trip { node_count: Int, edges: List<Edge>, source: Int, route: List<Int>, travelers: Int = 1 }
 
 fn range_of(a: Quarters, b: Quarters) -> Interval {
   Interval(Rate(min(a, b), 4), Rate(max(a, b), 4))
@@ -26,9 +26,13 @@ fn Trip.sweep(self, range: Interval) -> Atlas {
   bestroute.sweep(@node_count, @edges, @source, range)
 }
 
-// The loss by a fresh search, times the rate's denominator.
-fn Trip.loss(self, rate: Rate) -> i128 {
-  model.loss(@node_count, @edges, @source, @route, rate.numerator, rate.denominator)
+// What all the travelers lose by fresh searches, times the rate's denominator.
+fn total_loss(trips: [Trip], rate: Rate) -> i128 {
+  (top, bottom) = (rate.numerator, rate.denominator)
+  trips.sum(
+    trip => model.loss(trip.node_count, trip.edges, trip.source, trip.route, top, bottom)
+      * trip.travelers
+  )
 }
 
 // The rates in the range that are whole twelfths, which include both of its ends.
@@ -36,9 +40,9 @@ fn twelfths(range: Interval) -> List<Rate> {
   List.filled_by(61, n => Rate(n, 12)).filter(rate => range.has(rate))
 }
 
-fn check_loss(trip: Trip, rate: Rate, loss: Fraction) {
+fn check_loss(trips: [Trip], rate: Rate, loss: Fraction) {
   expect loss.numerator >= 0
-  expect loss.numerator * rate.denominator == trip.loss(rate) * loss.denominator
+  expect loss.numerator * rate.denominator == total_loss(trips, rate) * loss.denominator
 }
 
 // The ends of an interval, and the rates a hair to each side of them. A loss is convex, so if an
@@ -56,9 +60,10 @@ fn around(rates: Interval, range: Interval) -> List<Rate> {
   near.filter(rate => range.has(rate))
 }
 
-fn check_closest(trip: Trip, range: Interval, closest: Closest) {
+fn check_closest(trips: [Trip], range: Interval, closest: Closest) {
   for rate in twelfths(range) + around(closest.rates, range) {
-    excess = trip.loss(rate) * closest.loss.denominator - closest.loss.numerator * rate.denominator
+    excess =
+      total_loss(trips, rate) * closest.loss.denominator - closest.loss.numerator * rate.denominator
     expect if closest.rates.has(rate) { excess == 0 } else { excess > 0 }
   }
 }
@@ -69,20 +74,26 @@ fn allowances(closest: Closest) -> List<Int> {
   [0, 1, 3, 10, 100, 1000].map(extra => least + extra)
 }
 
-fn check_allowed(trip: Trip, range: Interval, closest: Closest, allowance: Int, answer: Interval?) {
+fn check_allowed(
+  trips: [Trip],
+  range: Interval,
+  closest: Closest,
+  allowance: Int,
+  answer: Interval?,
+) {
   for rate in twelfths(range) + around(closest.rates, range) + around(answer else range, range) {
-    is_allowed = trip.loss(rate) <= i128(allowance) * rate.denominator
+    is_allowed = total_loss(trips, rate) <= i128(allowance) * rate.denominator
     expect is_allowed == (answer is some(rates) and rates.has(rate))
   }
 }
 
 fn check_route(trip: Trip, range: Interval) {
   atlas = trip.sweep(range)
-  for rate in twelfths(range) { check_loss(trip, rate, atlas.loss_at(trip.route, rate)) }
+  for rate in twelfths(range) { check_loss([trip], rate, atlas.loss_at(trip.route, rate)) }
   closest = atlas.closest_rates(trip.route)
-  check_closest(trip, range, closest)
+  check_closest([trip], range, closest)
   for allowance in allowances(closest) {
-    check_allowed(trip, range, closest, allowance, atlas.rates_within(trip.route, allowance))
+    check_allowed([trip], range, closest, allowance, atlas.rates_within(trip.route, allowance))
   }
 
   expect atlas.rates_within(trip.route, 0) == atlas.explain(trip.route)
@@ -100,4 +111,74 @@ test "routes in small graphs keep the rules" (
 
 test "routes with many rivals keep the rules" (seed: u64, a: Quarters, b: Quarters) {
   check_route(random_trip(seed, cost_limit: each(6, 1000)), range_of(each(0, a), b))
+}
+
+type Travelers = Int where 1 <= it <= 4
+type Groups = List<(u64, Travelers)> where it.size <= 8
+
+// Each trip is in a graph of its own.
+fn random_trips(groups: Groups, cost_limit: Int) -> List<Trip> {
+  groups.map(((seed, travelers)) => Trip { ..random_trip(seed, cost_limit), travelers })
+}
+
+fn check_survey(trips: [Trip], range: Interval, survey: Survey) {
+  expect survey.traveler_count() == trips.sum(trip => trip.travelers)
+  for rate in twelfths(range) { check_loss(trips, rate, survey.loss_at(rate)) }
+  closest = survey.closest_rates()
+  check_closest(trips, range, closest)
+  for allowance in allowances(closest) {
+    check_allowed(trips, range, closest, allowance, survey.rates_within(allowance))
+  }
+}
+
+test "a survey keeps the rules after each trip" (groups: Groups, a: Quarters, b: Quarters) {
+  trips = random_trips(groups, cost_limit: each(6, 1000))
+  range = range_of(a / 4, b)
+  var survey = Survey(range)
+  for at, trip in trips {
+    survey.add(trip.sweep(range), trip.route, trip.travelers)
+    check_survey(trips[..=at], range, survey)
+  }
+}
+
+test "the order and the grouping of trips change no answer" (groups: Groups, allowance: u8) {
+  trips = random_trips(groups, cost_limit: 20)
+  range = range_of(0, 20)
+  var grouped = Survey(range), single = Survey(range)
+  for trip in trips { grouped.add(trip.sweep(range), trip.route, trip.travelers) }
+  for trip in reverse trips {
+    for _ in 0..trip.travelers { single.add(trip.sweep(range), trip.route) }
+  }
+
+  expect grouped.traveler_count() == single.traveler_count()
+  expect twelfths(range).all(rate => grouped.loss_at(rate) == single.loss_at(rate))
+  expect grouped.closest_rates() == single.closest_rates()
+  expect grouped.rates_within(allowance) == single.rates_within(allowance)
+}
+
+test "a survey takes travelers right up to its limit" (groups: Groups, a: Quarters, b: Quarters) {
+  range = range_of(a, b)
+  var survey = Survey(range), money_left = Int.max_value(), time_left = Int.max_value()
+  for trip in random_trips(groups, cost_limit: 1000) {
+    atlas = trip.sweep(range)
+    own = model.drive(trip.edges, trip.source, trip.route) else panic("it's a route")
+    var money = own.money, time = own.time
+    for winner in atlas.routes_to(own.to) {
+      (money, time) = (max(money, winner.route.cost.money), max(time, winner.route.cost.time))
+    }
+
+    var room = Int.max_value() - survey.traveler_count()
+    if money > 0 { room = min(room, money_left / money) }
+    if time > 0 { room = min(room, time_left / time) }
+    if room < Int.max_value() {
+      expect survey.add(atlas, trip.route, room + 1) fails :survey_too_large
+    }
+
+    travelers = room / trip.travelers
+    if travelers == 0 { continue }
+    survey.add(atlas, trip.route, travelers)
+    (money_left, time_left) = (money_left - travelers * money, time_left - travelers * time)
+    closest = survey.closest_rates()
+    expect survey.loss_at(closest.rates.high) == closest.loss
+  }
 }

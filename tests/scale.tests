@@ -1,5 +1,6 @@
-// Shapes on which a careless sweep takes quadratic time, at sizes where that would time out.
-import bestroute { Edge, Interval, Rate }
+// Shapes on which a careless sweep or survey takes quadratic time, at sizes where that would time
+// out.
+import bestroute { Edge, Interval, Rate, Survey }
 
 const size = 50_000
 
@@ -41,4 +42,27 @@ test "a swap at one spoke of a hub leaves the others alone" {
   atlas = bestroute.sweep(size + 1, edges, source: 0, every_rate())
   expect atlas.breakpoints() == List.filled_by(size, n => Rate(n + 1))
   expect atlas.routes_to(size).map(winner => winner.rates.low) == [Rate(0), Rate(size)]
+}
+
+test "each of many winners has its closest rates found without listing the others" {
+  edges = List.filled_by(size, n => Edge { from: 0, to: 1, money: n * n, time: size - n })
+  atlas = bestroute.sweep(2, edges, source: 0, every_rate())
+  for n in 2..size - 2 by 5 {
+    expect atlas.closest_rates([n]).rates == Interval(Rate(2 * n - 1), Rate(2 * n + 1))
+    expect atlas.rates_within([n], 1) == Interval(Rate(2 * n - 2), Rate(2 * n + 2))
+  }
+}
+
+test "a survey whose every trip has a breakpoint of its own can be asked after each" {
+  var survey = Survey(every_rate())
+  for toll in 1..=size {
+    edges = [
+      Edge { from: 0, to: 1, money: 0, time: 1 },
+      Edge { from: 0, to: 1, money: toll, time: 0 },
+    ]
+
+    // Every other traveler pays the toll, so the closest rates are at the median of the tolls.
+    survey.add(bestroute.sweep(2, edges, source: 0, every_rate()), [toll % 2])
+    expect survey.closest_rates().rates.low == Rate((toll + 1) / 2)
+  }
 }
