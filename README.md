@@ -31,7 +31,37 @@ fn main() {
 The toll pays at 1/4 to 2
 ```
 
-demo/main.stet is a longer example, with named towns and hourly rates. Build it with
+Real drivers misjudge, so often no rate explains their route. Its *loss* at a rate is what it costs
+there, less what the best route to the same place costs. You can ask where that's least, or within
+an allowance, for one route or for a whole survey:
+
+```stet
+import local/bestroute { Edge, Interval, Rate, Survey }
+
+fn main() {
+  edges = [
+    Edge { from: 0, to: 1, money: 2, time: 35 },
+    Edge { from: 0, to: 1, money: 7, time: 15 },
+    Edge { from: 1, to: 2, money: 1, time: 20 },
+    Edge { from: 1, to: 2, money: 6, time: 10 },
+  ]
+
+  range = Interval(Rate(0), Rate(2))
+  var survey = Survey(range)
+  survey.add(bestroute.sweep(node_count: 3, edges, source: 0, range), [0])
+  survey.add(bestroute.sweep(node_count: 3, edges, source: 1, range), [3], travelers: 2)
+
+  closest = survey.closest_rates()
+  Console.print("{survey.traveler_count()} travelers lose {closest.loss} at {closest.rates}")
+  if survey.rates_within(6) is some(rates) { Console.print("They lose at most 6 at {rates}") }
+}
+```
+```text
+3 travelers lose 5 at 1/4 to 1/2
+They lose at most 6 at 1/5 to 11/20
+```
+
+demo/main.stet is a longer example, with named towns, hourly rates and a survey. Build it with
 `stet build demo/main.stet -o tmp/demo`.
 
 ## The calls
@@ -42,6 +72,13 @@ demo/main.stet is a longer example, with named towns and hourly rates. Build it 
 | `atlas.routes_to(destination)` | The winning routes in order, each with its interval. It's empty if there's no route |
 | `atlas.route_at(destination, rate)` | The winner at one rate, or none if there's no route |
 | `atlas.explain(edges)` | The interval of rates at which that route is as cheap as any, or none |
+| `atlas.loss_at(edges, rate)` | That route's loss, as an exact fraction |
+| `atlas.closest_rates(edges)` | A `Closest`, with the `rates` at which its loss is least, and that `loss` |
+| `atlas.rates_within(edges, allowance)` | The interval of rates at which it loses at most so much money, or none |
+| `Survey(range)` | An empty survey, for sweeps of that range |
+| `survey.add(atlas, edges, travelers)` | Nothing. It adds a trip, which has 1 traveler unless you say |
+| `survey.loss_at(rate)`, `survey.closest_rates()`, `survey.rates_within(allowance)` | The same answers, for the sum of all its travelers' losses |
+| `survey.traveler_count()` | How many travelers it has |
 | `atlas.tree_at(rate)` | The last edge of each node's best route |
 | `atlas.swaps()`, `atlas.breakpoints()` | Each change to the tree, and the rates of those changes |
 | `route.cost.at(rate)` | The route's total, as an exact fraction |
@@ -56,6 +93,12 @@ demo/main.stet is a longer example, with named towns and hourly rates. Build it 
 - A node takes up to 90 bytes even if it has no edges, so `sweep` refuses more than 10,000,000. For
   a larger graph, pass it a higher `max_nodes`.
 - An interval includes both of its ends, so neighbors share their breakpoint.
+- An allowance is a whole amount of money, and can't be negative. `rates_within` is also refused if
+  an end of its answer has a numerator over 2^63 - 1, in lowest terms.
+- A survey's trips may come from different sources and graphs, and you may ask between trips. Its
+  travelers, money and time each have to add up to at most 2^63 - 1. For that, a traveler counts the
+  most money of their own route and the winners listed for their destination, and likewise the most
+  time. A refused trip leaves the survey as it was.
 - Bad input to a call fails with a `Problem` that says what's wrong.
 
 ## Speed
@@ -75,6 +118,12 @@ So the time is quadratic if many swaps, at different rates, each have much of th
 A road of 50,000 stretches, each with a toll lane at a price of its own, takes about a minute. Three
 nodes take 12 s if 10,000 edges win in turn on the first leg, and the second has 10,000 too. A
 narrower range helps, since only the swaps inside it are made.
+
+Adding a trip to a survey takes about as long as listing its destination's routes. A survey keeps no
+atlas, but only 32 bytes for each breakpoint of its trips, and it merges those that repeat. A
+question takes a few binary searches. test/city_survey.stet adds 20,000 trips from 20 sources in the
+grid of 10,000 nodes, and takes under 3 s and 20 MB, including its sweeps. Asking after every trip
+adds less than a second.
 
 ## What's proved
 

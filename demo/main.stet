@@ -1,5 +1,5 @@
 // Is the toll road worth it? Money is in dollars, and time is in minutes.
-import bestroute { Atlas, Edge, Interval, Rate }
+import bestroute { Atlas, Edge, Interval, Rate, Survey }
 
 table Town | title: Str {
   home     | "Home"
@@ -40,10 +40,30 @@ fn print_routes(atlas: Atlas, town: Town) {
   }
 }
 
+fn numbers(roads: [Road]) -> List<Int> { roads.map(road => Int(road)) }
+
 fn print_explanation(atlas: Atlas, driver: Str, roads: [Road]) {
-  match atlas.explain(roads.map(road => Int(road))) {
+  match atlas.explain(numbers(roads)) {
     some(rates) => Console.print("{driver}'s route makes sense at {describe(rates)}.")
-    none => Console.print("No rate in the range explains {driver}'s route.")
+    none => {
+      Console.print("No rate in the range explains {driver}'s route.")
+      closest = atlas.closest_rates(numbers(roads))
+      Console.print("  It's closest at {describe(closest.rates)}, where it loses ${closest.loss}.")
+    }
+  }
+}
+
+fn print_survey(from_home: Atlas, from_mill: Atlas) {
+  var survey = Survey(from_home.range())
+  survey.add(from_home, numbers([:turnpike, :causeway, :avenue]), travelers: 3)
+  survey.add(from_home, numbers([:lane, :coast_road]))
+  survey.add(from_mill, numbers([:ferry]), travelers: 2)
+
+  closest = survey.closest_rates()
+  Console.print("A survey of {survey.traveler_count()} travelers:")
+  Console.print("  It's closest at {describe(closest.rates)}, where it loses ${closest.loss}.")
+  if survey.rates_within(10) is some(rates) {
+    Console.print("  It loses at most $10 at {describe(rates)}.")
   }
 }
 
@@ -60,4 +80,5 @@ fn main() {
   for town in [Town.mill, :airport, :island] { print_routes(atlas, town) }
   print_explanation(atlas, "Ada", [:turnpike, :causeway, :avenue])
   print_explanation(atlas, "Ben", [:lane, :coast_road])
+  print_survey(atlas, bestroute.sweep(Town.all.size, edges, source: Int(Town.mill), range))
 }

@@ -1,6 +1,6 @@
 import system { FakeLog, FakeStdout }
 
-test "the demo prints the routes, and explains Ada's choice but not Ben's" {
+test "the demo prints the routes, explains Ada's choice but not Ben's, and fits a survey" {
   var stdout = FakeStdout.new()
   code = with Console = edit stdout, Log = FakeLog.new() { main() }
   expect code == 0
@@ -16,5 +16,9 @@ test "the demo prints the routes, and explains Ada's choice but not Ben's" {
     "No road leads to Island.",
     "Ada's route makes sense at $15 to $840/19 an hour.",
     "No rate in the range explains Ben's route.",
+    "  It's closest at $90/7 to $90/7 an hour, where it loses $25/14.",
+    "A survey of 6 travelers:",
+    "  It's closest at $90/7 to $90/7 an hour, where it loses $55/14.",
+    "  It loses at most $10 at $560/53 to $1680/89 an hour.",
   ]
 }
