@@ -8,13 +8,16 @@ pub module
 must not panic
 must terminate
 
-part trips, survey, proofs/bestroute
+part trips, survey, proofs/bestroute, proofs/trips
 
-import ./src/cost
+import ./src/cost { added, times }
 import ./src/envelope { Envelope, EnvelopeSum }
 import ./src/history { History, are_at, rise_inside, stages_are_in_order, swaps_lead_to }
-import ./src/line { faster_gains, speed_has_a_price }
-import ./src/loss { Choice }
+import ./src/line { faster_gains, speed_has_a_price, totals_scale }
+import ./src/loss {
+  Choice, has_no_exact_answer, is_closest, is_loss, is_sound, is_within, never_undercuts,
+  scaled_loss,
+}
 import ./src/network { Network, best_between, is_valid_graph, prepend }
 import ./src/problem
 import ./src/rate as rates { order_is_transitive, same_rates_are_equal }
@@ -274,7 +277,7 @@ fn Atlas.winner_in(self, destination: Size, stage: Size) -> Route {
   proved require stage <= @history.last_stage() and destination < @network.node_count()
   proved require @network.reaches(destination)
 
-  claim @is_route(result, destination)
+  claim @is_route(result, destination) and @is_route_in(result, destination, stage)
   claim every rate: Rate {
     if rate.is_between(@history.start(stage), @history.start(stage + 1)) {
       @network.is_best(result.edges, destination, rate)

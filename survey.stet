@@ -11,9 +11,16 @@ pub type Survey {
   // The money and the time that count toward the limit. Neither of those costs is ever above it.
   counted: Cost = Cost {},
 }
+  claim @chosen.line().is_within(@counted.line()) and @best.most().is_within(@counted.line())
+  claim is_sound(self)
 
 // A survey with no trips, for sweeps of this range.
-pub fn Survey.new(range: Interval) -> Survey { Survey { range } }
+pub fn Survey.new(range: Interval) -> Survey {
+  claim result.range == range and result.travelers == 0 and result.counted == Cost {}
+  claim every rate: Rate { scaled_loss(result, rate) == 0 }
+
+  Survey { range }
+}
 
 // Adds a route from an atlas's source that some travelers took. The route is given as it is to
 // `explain`. If the trip is refused, the survey stays as it was.
@@ -21,6 +28,25 @@ pub fn Survey.new(range: Interval) -> Survey { Survey { range } }
 // A survey's travelers, money and time each have to fit in an Int. A traveler counts the most money
 // of their own route and the winners listed for their destination, and likewise the most time.
 pub fn Survey.add(edit self, atlas: Atlas, chosen: [Int], travelers: Int = 1) fails Problem {
+  claim if succeeds { (old self).accepts(atlas.trip(chosen), travelers) }
+  claim if fails and atlas.trip(chosen) returns trip { not (old self).accepts(trip, travelers) }
+  claim if fails { identical(self, old self) }
+  claim if succeeds {
+    @range == old @range
+      and @travelers == old @travelers + travelers
+      and @counted.line() == (old self).counted_with(atlas.trip(chosen), travelers)
+  }
+
+  // The loss grows by that of each traveler.
+  claim if succeeds {
+    every rate: Rate {
+      if @range.has(rate) {
+        scaled_loss(self, rate)
+          == scaled_loss(old self, rate) + travelers * scaled_loss(atlas.trip(chosen), rate)
+      }
+    }
+  }
+
   trip = atlas.trip(chosen)
   if travelers < 1 { fail :too_few_travelers(travelers) }
   if atlas.range() != @range { fail :different_range }
@@ -30,24 +56,43 @@ pub fn Survey.add(edit self, atlas: Atlas, chosen: [Int], travelers: Int = 1) fa
   money = within_limit(@counted.money, travelers, max(trip.cost.money, winners.most.money))
   time = within_limit(@counted.time, travelers, max(trip.cost.time, winners.most.time))
 
+  proof room_for_all(self, trip, winners.most, travelers)
+  prove @counted_with(trip, travelers) == Cost { money, time }.line()
+  proof stays_sound(self, trip, travelers)
   @travelers = count
   @counted = Cost { money, time }
-  @chosen.money += travelers * trip.cost.money
-  @chosen.time += travelers * trip.cost.time
+  @chosen = added(@chosen, times(trip.cost, travelers))
   @best.add(winners.times(travelers))
+  prove every rate: Rate {
+    if @range.has(rate) {
+      @best.line(rate) == (old self).best_with(trip, travelers, rate)
+    }
+  }
 }
 
 pub fn Survey.traveler_count(self) -> Int { @travelers }
 
 // What all the travelers lose at a rate.
-pub fn Survey.loss_at(self, rate: Rate) -> Fraction fails Problem { loss.loss_at(self, rate) }
+pub fn Survey.loss_at(self, rate: Rate) -> Fraction fails Problem {
+  claim succeeds == @range.has(rate)
+  claim if succeeds { is_loss(self, rate, result) }
+
+  loss.loss_at(self, rate)
+}
 
 // All the rates in the range at which the survey's loss is least, and that loss.
-pub fn Survey.closest_rates(self) -> Closest { loss.closest_rates(self) }
+pub fn Survey.closest_rates(self) -> Closest {
+  claim is_closest(self, result)
+
+  loss.closest_rates(self)
+}
 
 // All the rates in the range at which the travelers together lose at most this much money, or none
 // if there are no such rates. It's refused if an end of the interval is too large to be a Rate.
 pub fn Survey.rates_within(self, allowance: Int) -> Interval? fails Problem {
+  claim if succeeds { allowance >= 0 and is_within(self, allowance, result) }
+  claim if fails { allowance < 0 or has_no_exact_answer(self, allowance) }
+
   loss.rates_within(self, allowance)
 }
 
@@ -57,9 +102,26 @@ Survey is Choice {
   fn chosen(self) -> Cost { @chosen }
 
   fn best_at(self, rate: Rate) -> Cost { @best.at(rate) }
+
+  spec fn best(self, rate: Rate) -> Line { @best.line(rate) }
 }
 
 // Adds an amount to a total for each traveler.
 fn within_limit(total: Amount, travelers: Positive, each: Amount) -> Amount fails Problem {
   Amount.of(i128(travelers) * each + total) else fail :survey_too_large
+}
+
+// The terms in which the claims above are written.
+
+spec fn Survey.accepts(self, trip: Trip, travelers: Int) -> Bool {
+  travelers >= 1
+    and trip.atlas.range() == @range
+    and @travelers + travelers <= Int.max_value()
+    and @counted_with(trip, travelers).fits()
+}
+
+spec fn Survey.counted_with(self, trip: Trip, travelers: Int) -> Line {
+  most = trip.most_until(trip.atlas.history.last_stage())
+  each = Line { money: max(trip.cost.money, most.money), time: max(trip.cost.time, most.time) }
+  @counted.line().plus(each.times(travelers))
 }

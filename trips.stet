@@ -4,22 +4,48 @@ part of bestroute
 
 // A chosen route's loss at a rate. The route is given as it is to `explain`.
 pub fn Atlas.loss_at(self, chosen: [Int], rate: Rate) -> Fraction fails Problem {
+  claim succeeds == (@trip(chosen) succeeds and @range().has(rate))
+  claim if succeeds { is_loss(@trip(chosen), rate, result) }
+
   loss.loss_at(@trip(chosen), rate)
 }
 
 // All the rates in the range at which a chosen route's loss is least, and that loss.
 pub fn Atlas.closest_rates(self, chosen: [Int]) -> Closest fails Problem {
+  claim succeeds == (@trip(chosen) succeeds)
+  claim if succeeds { is_closest(@trip(chosen), result) }
+
   loss.closest_rates(@trip(chosen))
 }
 
 // All the rates in the range at which a chosen route loses at most this much money, or none if
 // there are no such rates. It's refused if an end of the interval is too large to be a Rate.
 pub fn Atlas.rates_within(self, chosen: [Int], allowance: Int) -> Interval? fails Problem {
+  claim if succeeds {
+    allowance >= 0 and is_within(@trip(chosen), allowance, result)
+  }
+
+  claim if fails and @trip(chosen) returns trip {
+    allowance < 0 or has_no_exact_answer(trip, allowance)
+  }
+
   loss.rates_within(@trip(chosen), allowance)
+}
+
+// With an allowance of 0, a route gets just the rates that explain it.
+pub proof fn no_allowance_explains(atlas: Atlas, chosen: List<Int>) {
+  claim if atlas.explain(chosen) returns rates { atlas.rates_within(chosen, 0) == rates }
+
+  if atlas.explain(chosen) returns rates and atlas.trip(chosen) returns trip {
+    explanation_is_within(trip, chosen, rates)
+    prove atlas.rates_within(chosen, 0) succeeds
+    if atlas.rates_within(chosen, 0) returns within { one_answer(trip, 0, rates, within) }
+  }
 }
 
 // A chosen route that has been checked.
 type Trip { atlas: read Atlas, destination: Size, cost: Cost }
+  claim @destination < @atlas.network.node_count() and @atlas.network.reaches(@destination)
 
 Trip is Choice {
   fn range(self) -> Interval { @atlas.range() }
@@ -29,22 +55,109 @@ Trip is Choice {
   fn best_at(self, rate: Rate) -> Cost {
     @atlas.winner_in(@destination, @atlas.history.stage_at(rate)).cost
   }
+
+  spec fn best(self, rate: Rate) -> Line { @line_in(@atlas.history.stage_at(rate)) }
 }
 
 fn Atlas.trip(self, chosen: [Int]) -> Trip fails Problem {
+  // It accepts just the routes that `explain` does.
+  claim succeeds
+    == (@network.has_small_cost(chosen)
+      and any node in 0..@network.node_count() { @network.is_route(chosen, node) })
+  claim if succeeds { identical(result.atlas, self) and is_sound(result) }
+  claim if succeeds {
+    @network.is_route(chosen, result.destination) and @network.is_cost(chosen, result.cost)
+  }
+
+  // Its loss is what it costs, less what any fresh search for the best route would find.
+  claim if succeeds { result.loses_to_best_route(chosen) }
+
   (destination, cost) = @network.follow(chosen)
-  Trip { atlas: self, destination, cost }
+  trip = Trip { atlas: self, destination, cost }
+  proof trip_is_sound(trip, chosen)
+  proof loss_is_real(trip, chosen)
+  trip
 }
 
 // The costs of the winners that `routes_to` lists for the trip's destination. It doesn't call that,
 // since on a long road all their edges would take much more memory than the atlas.
 fn Trip.winners(self) -> Envelope {
+  spec history = @atlas.history
+
+  claim every rate: Rate {
+    if history.range.has(rate) { result.line(rate) == Choice.best(self, rate) }
+  }
+
+  claim result.most.line() == @most_until(history.last_stage())
+
   var winners = Envelope(), stage: Size = 0
   while stage <= @atlas.history.last_stage() {
+    invariant stage <= history.last_stage() + 1
+    invariant if winners.last_rate() is some(last) and stage <= history.last_stage() {
+      last.is_below(history.start(stage))
+    }
+
+    invariant every rate: Rate {
+      if history.range.has(rate) and history.stage_at(rate) < stage {
+        winners.line(rate) == @line_in(history.stage_at(rate))
+      }
+    }
+
+    invariant if stage == 0 {
+      winners.most == Cost {}
+    } else {
+      winners.most.line() == @most_until(stage - 1)
+    }
+
+    invariant if 0 < stage <= history.last_stage() {
+      @line_in(stage).money > winners.most.money and @line_in(stage).time < winners.most.time
+    }
+
     (route, last_stage) = @atlas.route_in(@destination, stage) else panic("the trip got there")
+    proof replaced_for_speed(@atlas, route, @destination, last_stage)
+    prove every rate: Rate {
+      if history.range.has(rate) {
+        history.start(stage).is_at_most(rate) == (stage <= history.stage_at(rate))
+      }
+    } by {
+      stages_are_in_order(history, rate, stage)
+    }
+
     winners.push(@atlas.history.start_of(stage), route.cost)
     stage = last_stage + 1
   }
 
   winners
+}
+
+// The terms in which the claims above are written. src/loss.stet has the rest.
+
+spec fn Trip.loses_to_best_route(self, chosen: [Int]) -> Bool {
+  network = @atlas.network
+  every rate: Rate {
+    if @atlas.range().has(rate) {
+      best = @best_route(rate)
+      network.is_route(best, @destination)
+        and network.is_best(best, @destination, rate)
+        and scaled_loss(self, rate) == network.line(chosen).at(rate) - network.line(best).at(rate)
+    }
+  }
+}
+
+spec fn Trip.best_route(self, rate: Rate) -> [Int] {
+  @atlas.history.trees[@atlas.history.stage_at(rate)].route(@destination)
+}
+
+// The cost of the winner in a stage.
+spec fn Trip.line_in(self, stage: Int) -> Line {
+  if @atlas.history.trees.get(stage) is some(tree) {
+    tree.line(@destination)
+  } else {
+    Cost {}.line()
+  }
+}
+
+// Of the winners up to a stage, the last takes the most money, and the first the most time.
+spec fn Trip.most_until(self, stage: Int) -> Line {
+  Line { money: @line_in(stage).money, time: @line_in(0).time }
 }

@@ -1,5 +1,7 @@
 // A pair of costs, and its total at a rate. As the rate varies, the total is a straight line.
-import ./divisors { gcd_cancels, is_coprime, lowest_terms_are_unique, sum_is_coprime }
+import ./divisors {
+  gcd_cancels, is_coprime, lowest_terms_are_unique, remainder_cancels, sum_is_coprime,
+}
 import ./line { Line, divides_total }
 import ./problem { Problem }
 import ./rate as rates { Amount, Positive, Rate }
@@ -23,7 +25,11 @@ Fraction is Shown {
 internal fn fraction(numerator: i128, denominator: Positive) -> Fraction {
   require numerator >= 0
 
+  claim result.numerator * denominator == numerator * result.denominator
+  claim result.numerator <= numerator
+
   divisor = Int(numerator % denominator).gcd(denominator)
+  proof remainder_cancels(numerator, denominator, divisor)
   Fraction { numerator: numerator / divisor, denominator: denominator / divisor }
 }
 
@@ -63,6 +69,20 @@ pub fn Cost.add(self, other: Cost) -> Cost fails Problem {
   money = @money.checked_add(other.money) else fail Problem.costs_too_large
   time = @time.checked_add(other.time) else fail Problem.costs_too_large
   Cost { money, time }
+}
+
+// A sum or a multiple that's known to fit. These aren't methods, so that the package's users don't
+// get them.
+pub fn added(a: Cost, b: Cost) -> Cost {
+  proved require a.line().plus(b.line()).fits()
+
+  Cost { money: a.money + b.money, time: a.time + b.time }
+}
+
+pub fn times(cost: Cost, count: Amount) -> Cost {
+  proved require cost.line().times(count).fits()
+
+  Cost { money: cost.money * count, time: cost.time * count }
 }
 
 // The total at a rate, times the rate's denominator. It orders costs at one rate with no division.

@@ -85,3 +85,18 @@ pub proof fn sum_is_coprime(whole: Int, times: Int, top: Int, bottom: Int, facto
     if total % d == 0 and bottom % d == 0 { divides_rest(times, bottom, top, d) }
   }
 }
+
+// The same divisor cancels out of a number of any size as out of its remainder.
+pub proof fn remainder_cancels(a: Int, b: Int, gcd: Int) {
+  require a >= 0, 0 < b <= Int.max_value(), gcd == (a % b).gcd(b)
+
+  claim is_coprime(a / gcd, b / gcd) and a / gcd * b == a * (b / gcd)
+
+  gcd_cancels(a % b, b, gcd)
+  total = a / b * (b / gcd) + a % b / gcd
+  prove b == b / gcd * gcd and a % b == a % b / gcd * gcd
+  prove a == total * gcd
+  division_is_unique(a, gcd, total, 0)
+  prove is_coprime(1, b / gcd)
+  sum_is_coprime(a / b, a % b / gcd, 1, b / gcd, 1)
+}

@@ -1,6 +1,9 @@
 // The cost of the best routes at each rate, without their edges, and sums of those.
-import ./cost { Cost }
-import ./rate { Amount, Rate }
+part proofs/envelope
+
+import ./cost { Cost, added, times }
+import ./line { Line }
+import ./rate { Amount, Rate, order_is_transitive, same_rates_are_equal }
 
 // The cost from this rate on, until the next step.
 type Step { from: Rate, cost: Cost }
@@ -11,34 +14,78 @@ pub type Envelope {
   // The most money of any step, and the most time.
   pub readonly most: Cost = Cost {},
 }
+  claim every at in 1..@steps.size { @steps[at - 1].from.is_below(@steps[at].from) }
+  claim every step in @steps { step.cost.line().is_within(@most.line()) }
 
-pub fn Envelope.new() -> Envelope { Envelope {} }
+pub fn Envelope.new() -> Envelope {
+  claim result.most == Cost {} and result.last_rate() is none
 
-// Sets the cost from a rate on, which has to be above those of all the steps so far.
+  Envelope {}
+}
+
+// Sets the cost from a rate on.
 pub fn Envelope.push(edit self, from: Rate, cost: Cost) {
+  proved require if @last_rate() is some(last) { last.is_below(from) }
+
+  claim @last_rate() == from
+  claim every rate: Rate {
+    @line(rate) == if from.is_at_most(rate) { cost.line() } else { (old self).line(rate) }
+  }
+
   @steps.push(Step { from, cost })
   @most = Cost { money: max(@most.money, cost.money), time: max(@most.time, cost.time) }
 }
 
 pub fn Envelope.times(self, count: Amount) -> Envelope {
+  proved require @most.line().times(count).fits()
+
+  claim result.most.line().is_within(@most.line().times(count))
+  claim every rate: Rate { result.line(rate) == @line(rate).times(count) }
+
   var product = Envelope()
-  for step in @steps {
-    product.push(step.from, Cost { money: step.cost.money * count, time: step.cost.time * count })
+  for at, step in @steps {
+    invariant product.last_rate() == @steps.get(at - 1)?.from
+    invariant product.most.line().is_within(@most.line().times(count))
+    invariant every rate: Rate {
+      product.line(rate) == line_of(@steps[..at], rate).times(count)
+    }
+
+    prove step.cost.line().times(count).is_within(@most.line().times(count))
+    product.push(step.from, times(step.cost, count))
   }
 
   product
 }
 
 fn Envelope.at(self, rate: Rate) -> Cost {
+  claim result.line() == @line(rate) and result.line().is_within(@most.line())
+
   past = @steps.partition_point(step => not rate.is_below(step.from))
+  proof later_steps_wait(self, past, @steps.size, rate)
   if past == 0 { Cost {} } else { @steps[past - 1].cost }
 }
 
 // Merges the steps of two envelopes. A rate that both have gets a single step.
 fn Envelope.plus(self, other: Envelope) -> Envelope {
+  proved require @most.line().plus(other.most.line()).fits()
+
+  claim result.most.line().is_within(@most.line().plus(other.most.line()))
+  claim every rate: Rate { result.line(rate) == @line(rate).plus(other.line(rate)) }
+
   var sum = Envelope()
   var mine: Size = 0, theirs: Size = 0, my_cost = Cost {}, their_cost = Cost {}
   while earlier(@steps.get(mine)?.from, other.steps.get(theirs)?.from) is some(from) {
+    decreases @steps.size - mine + other.steps.size - theirs
+
+    invariant @is_read_up_to(sum.last_rate(), mine, my_cost)
+    invariant other.is_read_up_to(sum.last_rate(), theirs, their_cost)
+    invariant sum.most.line().is_within(@most.line().plus(other.most.line()))
+    invariant every rate: Rate {
+      sum.line(rate) == line_of(@steps[..mine], rate).plus(line_of(other.steps[..theirs], rate))
+    }
+
+    proof reads_on(self, sum.last_rate(), mine, my_cost, from)
+    proof reads_on(other, sum.last_rate(), theirs, their_cost, from)
     if @steps.get(mine) is some(step) and step.from == from {
       my_cost = step.cost
       mine += 1
@@ -61,19 +108,42 @@ fn earlier(a: Rate?, b: Rate?) -> Rate? {
   if second.is_below(first) { second } else { first }
 }
 
-fn added(a: Cost, b: Cost) -> Cost { Cost { money: a.money + b.money, time: a.time + b.time } }
-
 // A sum of envelopes, which can be read between one addition and the next.
 //
 // Merging each one into a single total would take quadratic time. So it keeps a few parts, each
 // less than half the size of the one before, and only merges those that are close in size.
 pub type EnvelopeSum { parts: List<Envelope> = [] }
+  claim most_of(@parts).fits()
 
-pub fn EnvelopeSum.new() -> EnvelopeSum { EnvelopeSum {} }
+pub fn EnvelopeSum.new() -> EnvelopeSum {
+  claim result.most() == Cost {}.line()
+  claim every rate: Rate { result.line(rate) == Cost {}.line() }
+
+  EnvelopeSum {}
+}
 
 pub fn EnvelopeSum.add(edit self, take envelope: Envelope) {
+  proved require @most().plus(envelope.most.line()).fits()
+
+  claim @most().is_within((old self).most().plus(envelope.most.line()))
+  claim every rate: Rate {
+    @line(rate) == (old self).line(rate).plus(envelope.line(rate))
+  }
+
+  spec before = @parts
+  spec extra = envelope
   var merged = envelope
   while @parts.last() is some(last) and last.steps.size <= 2 * merged.steps.size {
+    decreases @parts.size
+
+    invariant most_of(@parts)
+      .plus(merged.most.line())
+      .is_within(most_of(before).plus(extra.most.line()))
+    invariant every rate: Rate {
+      total_of(@parts, rate).plus(merged.line(rate))
+        == total_of(before, rate).plus(extra.line(rate))
+    }
+
     merged = merged.plus(last)
     _ = @parts.pop()
   }
@@ -82,7 +152,43 @@ pub fn EnvelopeSum.add(edit self, take envelope: Envelope) {
 }
 
 pub fn EnvelopeSum.at(self, rate: Rate) -> Cost {
+  claim result.line() == @line(rate)
+
   var total = Cost {}
-  for part in @parts { total = added(total, part.at(rate)) }
+  for at, part in @parts {
+    invariant total.line() == total_of(@parts[..at], rate)
+    invariant total.line().is_within(most_of(@parts[..at]))
+
+    prove most_of(@parts[..at + 1]).is_within(most_of(@parts))
+    total = added(total, part.at(rate))
+  }
+
   total
+}
+
+// The terms in which the claims above are written.
+
+pub spec fn Envelope.line(self, rate: Rate) -> Line { line_of(@steps, rate) }
+
+pub spec fn Envelope.last_rate(self) -> Rate? { @steps.last()?.from }
+
+pub spec fn EnvelopeSum.line(self, rate: Rate) -> Line { total_of(@parts, rate) }
+
+pub spec fn EnvelopeSum.most(self) -> Line { most_of(@parts) }
+
+// The cost of the last step that starts at or below a rate.
+spec fn line_of(steps: [Step], rate: Rate) -> Line {
+  last = steps.last() else return Line { money: 0, time: 0 }
+  if last.from.is_at_most(rate) { last.cost.line() } else { line_of(steps[..steps.size - 1], rate) }
+}
+
+spec fn total_of(parts: [Envelope], rate: Rate) -> Line {
+  Line {
+    money: parts.sum(part => part.line(rate).money),
+    time: parts.sum(part => part.line(rate).time),
+  }
+}
+
+spec fn most_of(parts: [Envelope]) -> Line {
+  Line { money: parts.sum(part => part.most.money), time: parts.sum(part => part.most.time) }
 }

@@ -17,6 +17,10 @@ pub spec fn Line.plus(self, other: Line) -> Line {
   Line { money: @money + other.money, time: @time + other.time }
 }
 
+pub spec fn Line.times(self, count: Int) -> Line {
+  Line { money: @money * count, time: @time * count }
+}
+
 // It's small enough to be a Cost.
 pub spec fn Line.fits(self) -> Bool { @money <= Int.max_value() and @time <= Int.max_value() }
 
@@ -33,6 +37,10 @@ pub spec fn Line.beats(self, other: Line, rate: Rate) -> Bool {
 pub proof fn totals_add(a: Line, b: Line, rate: Rate) {
   about a.plus(b).at(rate)
   claim a.plus(b).at(rate) == a.at(rate) + b.at(rate)
+}
+
+pub proof fn totals_scale(a: Line, b: Line, count: Int, rate: Rate) {
+  claim a.plus(b.times(count)).at(rate) == a.at(rate) + count * b.at(rate)
 }
 
 // A common factor of the time and the rate's denominator cancels out of a total.
