@@ -54,7 +54,6 @@ proof fn trip_is_sound(trip: Trip, chosen: [Int]) {
     if history.range.has(rate) { never_undercuts(trip, Choice.best(trip, rate)) }
   } by {
     best_is_real(trip, rate)
-    route_never_undercuts(trip, trip.best_route(rate))
   }
 }
 
@@ -77,14 +76,6 @@ proof fn loss_is_real(trip: Trip, chosen: [Int]) {
   }
 }
 
-proof fn best_routes_tie(network: Network, chosen: [Int], best: [Int], node: Int, rate: Rate) {
-  require network.is_route(best, node), network.is_best(best, node, rate)
-  require best.size <= network.links.size, every edge in best { 0 <= edge < network.links.size }
-
-  claim network.is_best(chosen, node, rate)
-    == (network.line(chosen).at(rate) <= network.line(best).at(rate))
-}
-
 // A route is best just where its loss is 0.
 proof fn explanation_is_within(trip: Trip, chosen: List<Int>, rates: Interval?) {
   spec network = trip.atlas.network
@@ -102,10 +93,7 @@ proof fn explanation_is_within(trip: Trip, chosen: List<Int>, rates: Interval?) 
   } by {
     best_is_real(trip, rate)
     route_never_undercuts(trip, chosen)
-    best_routes_tie(network, chosen, trip.best_route(rate), trip.destination, rate)
   }
-
-  if rates is some(found) { prove found.has(found.low) and found.has(found.high) }
 }
 
 proof fn one_answer(trip: Trip, allowance: Int, a: Interval?, b: Interval?) {

@@ -93,6 +93,8 @@ pub proof fn remainder_cancels(a: Int, b: Int, gcd: Int) {
   claim is_coprime(a / gcd, b / gcd) and a / gcd * b == a * (b / gcd)
 
   gcd_cancels(a % b, b, gcd)
+
+  // The number is a whole part plus its remainder, and the whole part has nothing more to cancel.
   total = a / b * (b / gcd) + a % b / gcd
   prove b == b / gcd * gcd and a % b == a % b / gcd * gcd
   prove a == total * gcd

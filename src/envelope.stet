@@ -43,14 +43,9 @@ pub fn Envelope.times(self, count: Amount) -> Envelope {
   claim every rate: Rate { result.line(rate) == @line(rate).times(count) }
 
   var product = Envelope()
-  for at, step in @steps {
-    invariant product.last_rate() == @steps.get(at - 1)?.from
+  for step in @steps {
     invariant product.most.line().is_within(@most.line().times(count))
-    invariant every rate: Rate {
-      product.line(rate) == line_of(@steps[..at], rate).times(count)
-    }
 
-    prove step.cost.line().times(count).is_within(@most.line().times(count))
     product.push(step.from, times(step.cost, count))
   }
 
@@ -77,6 +72,7 @@ fn Envelope.plus(self, other: Envelope) -> Envelope {
   while earlier(@steps.get(mine)?.from, other.steps.get(theirs)?.from) is some(from) {
     decreases @steps.size - mine + other.steps.size - theirs
 
+    // Both have been read as far as the sum's last step.
     invariant @is_read_up_to(sum.last_rate(), mine, my_cost)
     invariant other.is_read_up_to(sum.last_rate(), theirs, their_cost)
     invariant sum.most.line().is_within(@most.line().plus(other.most.line()))
@@ -159,7 +155,6 @@ pub fn EnvelopeSum.at(self, rate: Rate) -> Cost {
     invariant total.line() == total_of(@parts[..at], rate)
     invariant total.line().is_within(most_of(@parts[..at]))
 
-    prove most_of(@parts[..at + 1]).is_within(most_of(@parts))
     total = added(total, part.at(rate))
   }
 

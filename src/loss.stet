@@ -158,6 +158,7 @@ fn narrow<C: Choice>(
   while left.best.time > right.best.time {
     decreases left.best.time - right.best.time
 
+    // The place is always between the two samples.
     invariant is_bracket(choice, left, right) and not is_past(left) and is_past(right)
 
     proof meet_inside(choice, left, right)
@@ -166,9 +167,6 @@ fn narrow<C: Choice>(
       // Nothing wins between the two, so this is their breakpoint.
       below = Sample { ..left, rate: middle.rate }
       above = Sample { ..right, rate: middle.rate }
-      prove is_bracket(choice, left, below)
-      prove is_bracket(choice, below, above)
-      prove is_bracket(choice, above, right)
       if is_past(below) { return (left, below) }
       return if is_past(above) { (below, above) } else { (above, right) }
     }

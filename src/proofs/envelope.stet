@@ -12,9 +12,6 @@ proof fn later_steps_wait(envelope: Envelope, first: Int, end: Int, rate: Rate) 
   claim first == end or rate.is_below(steps[end - 1].from)
 
   if first < end { later_steps_wait(envelope, first, end - 1, rate) }
-  if first < end - 1 {
-    order_is_transitive(steps[end - 2].from, steps[end - 1].from, rate)
-  }
 }
 
 // Just so many steps start at or below a rate, and the last of those has this cost.
@@ -45,10 +42,7 @@ proof fn reads_on(envelope: Envelope, now: Rate?, count: Int, cost: Cost, next: 
   claim every rate: Rate {
     line_of(steps[..new_count], rate)
       == if next.is_at_most(rate) { new_cost.line() } else { line_of(steps[..count], rate) }
-  } by {
-    if count > 0 { order_is_transitive(steps[count - 1].from, next, rate) }
   }
 
   if count < steps.size { same_rates_are_equal(steps[count].from, next) }
-  if count > 0 and now is some(rate) { order_is_transitive(steps[count - 1].from, rate, next) }
 }

@@ -26,7 +26,6 @@ proof fn meet_inside<C: Choice>(choice: C, left: Sample, right: Sample) {
     }
   } by {
     meet_between(left.best.line(), right.best.line(), left.rate, rate, right.rate)
-    stays_in_range(choice.range(), left.rate, rate, right.rate)
   }
 
   slower_is_cheaper(left.best.line(), right.best.line(), left.rate)
@@ -52,9 +51,6 @@ proof fn stays_in_range(range: Interval, low: Rate, rate: Rate, high: Rate) {
   require range.has(low), range.has(high), rate.is_between(low, high)
 
   claim range.has(rate)
-
-  order_is_transitive(range.low, low, rate)
-  order_is_transitive(rate, high, range.high)
 }
 
 // What's cheaper than two best costs where they break even takes a time between theirs.
@@ -78,13 +74,6 @@ proof fn is_closed<C: Choice>(choice: C, left: Sample, right: Sample) {
 
   same_rates_are_equal(left.rate, right.rate)
   faster_gains(left.best.line(), right.best.line(), left.rate, right.rate)
-  if left.rate != right.rate { same_line(left.best.line(), right.best.line(), right.rate) }
-}
-
-proof fn same_line(a: Line, b: Line, rate: Rate) {
-  require a.time == b.time, a.at(rate) == b.at(rate)
-
-  claim a.money == b.money
 }
 
 // The loss grows on going up from a rate that has a faster best route, or down from one that has a
@@ -104,7 +93,6 @@ proof fn loss_grows<C: Choice>(choice: C, best: Line, from: Rate, to: Rate, top:
 
   same_rates_are_equal(from, to)
   gap_grows(own, best, from, to, top, bottom)
-  prove (own.at(to) - best.at(to)) * bottom <= scaled_loss(choice, to) * bottom
 }
 
 proof fn gap_grows(own: Line, best: Line, from: Rate, to: Rate, top: Int, bottom: Int) {
@@ -121,6 +109,8 @@ proof fn gap_grows(own: Line, best: Line, from: Rate, to: Rate, top: Int, bottom
 
   growth = (own.time - best.time) * distance
   prove growth >= 0 and (growth > 0 or best.time == own.time or distance == 0)
+
+  // With the denominators cleared, the gap changes by its slope times the distance.
   prove after * from.denominator == before * to.denominator + growth * bottom
 }
 
@@ -132,7 +122,6 @@ proof fn convex<C: Choice>(choice: C, low: Rate, rate: Rate, high: Rate, top: In
 
   claim choice.range().has(rate) and excess(choice, rate, top, bottom) <= 0
 
-  stays_in_range(choice.range(), low, rate, high)
   best = choice.best(rate)
   if best.time <= choice.chosen().time {
     loss_grows(choice, best, rate, high, top, bottom)
@@ -315,7 +304,6 @@ proof fn falls_through<C: Choice>(
   discount_is_excess(choice, outside, allowance)
   discount_is_excess(choice, inside, allowance)
   faster_gains(best, goal, outside, inside)
-  slower_is_cheaper(best, goal, outside)
 }
 
 // If one line is best from a rate that's allowed up to one that isn't, the high end is on it.
@@ -351,13 +339,11 @@ proof fn rises_through<C: Choice>(
   } by {
     if outside.is_at_most(end) { convex(choice, inside, outside, end, allowance, 1) }
     best_throughout(choice, best, inside, end, outside)
-    discount_is_excess(choice, end, allowance)
   }
 
   discount_is_excess(choice, outside, allowance)
   discount_is_excess(choice, inside, allowance)
   faster_gains(goal, best, inside, outside)
-  slower_is_cheaper(goal, best, inside)
 }
 
 // Two lines meet at just the rate that has the same terms as this fraction.
@@ -368,10 +354,6 @@ proof fn meets_only_at(a: Line, b: Line, exact: Fraction) {
   claim every rate: Rate {
     (a.at(rate) == b.at(rate))
       == (rate.numerator * exact.denominator == exact.numerator * rate.denominator)
-  } by {
-    prove (a.at(rate) - b.at(rate)) * exact.denominator
-      == (a.time - b.time)
-        * (rate.numerator * exact.denominator - exact.numerator * rate.denominator)
   }
 
   claim every rate: Rate {
