@@ -152,6 +152,23 @@ These hold for every graph and range.
 - A swap replaces the edge that its node has by then with another, and leaves a best tree. A node is
   only swapped at a rate where its best route gets faster, and at most once there.
 
+**Losses and surveys**
+- A route's loss is exactly what it costs, less what a route that no other beats costs. An empty
+  survey loses 0, and a trip adds its loss, times its travelers, at every rate in the range. So the
+  order and the grouping of the trips make no difference to the loss. No loss is negative.
+- For a route or a survey, `closest_rates` gives all the rates in the range at which the loss is
+  least, and no others, along with that loss.
+- `rates_within` gives all the rates in the range at which the loss is at most the allowance, and no
+  others. Each end is an end of the range, or else loses exactly the allowance.
+- With an allowance of 0, a route gets just what `explain` gives.
+- The three questions take just the routes that `explain` takes. Beyond that, they only refuse a
+  rate outside the range, a negative allowance, or an answer with an end that no `Rate` can hold
+  exactly.
+- A survey takes a trip just when its route is good, it has a traveler, the ranges are the same, and
+  the limits aren't passed. Toward those, a traveler counts the money of their own route or the last
+  winner, whichever is more, and the time of their own route or the first winner. A refused trip
+  changes nothing.
+
 **Numbers and limits**
 - `cost.at(rate)` is exactly `money + rate * time`, and `cost.add` is exact or else refused.
 - Rates and totals are in lowest terms, so `==` is true of two just when they're the same number.
@@ -169,6 +186,8 @@ These are only tested:
 - That a node keeps its edge when another only ties with it. It may not if its edge is free, costing
   no money and no time.
 - That three shapes of graph don't take quadratic time. Others do, as Speed says above.
+- That a survey's limits agree with the winners that `routes_to` lists, and `traveler_count`.
+- That a survey's time doesn't grow with the square of its trips, even if it's asked after each.
 - That `max_nodes` is 10,000,000 by default, and that so many nodes can be swept.
 
 One thing is checked at run time, in your own code. If you build or change a `Cost` yourself, a
