@@ -41,11 +41,6 @@ None.
 - A chosen route may have cycles. It's refused if its money or its time adds up to more than 2^63 -
   1.
 - Asking for a route, a tree or a loss at a rate outside the range is refused.
-- An allowance is a whole amount of money, and a negative one is refused. So is a question whose
-  answer would end at a rate with a numerator over 2^63 - 1, in lowest terms.
-- A trip is refused if its route is bad, it has fewer than 1 traveler, its sweep's range isn't the
-  survey's, or it would take the survey's travelers, money or time over 2^63 - 1. For that limit,
-  each traveler counts the most money of their own route and the winners listed for their
-  destination, and likewise the most time.
-- If a trip has several faults, the reason is the first in that list. A bad route is also named
-  before a bad rate or allowance.
+- A trip with several faults is refused for the first of these: a bad route, fewer than 1 traveler,
+  a range that isn't the survey's, and the survey's limits. A bad route is also named before a bad
+  rate or allowance.
