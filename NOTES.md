@@ -1,7 +1,12 @@
 # Notes
 
 ## Open questions
-None.
+- Is it right to refuse a pooling when the second survey's range doesn't cover the first's? The
+  ticket says that the ranges needn't be the same, and its cases only pool a wider range into a
+  narrower one. But a survey doesn't know the best routes outside its range, and keeps no sweep to
+  find them (rule 14), so the pooled losses there would be wrong (rule 9). I refuse it, unless the
+  second survey is empty or its routes cost nothing, since it then loses 0 at every rate. To pool
+  such districts, start from an empty survey of the rates that they share.
 
 ## Rules that must always hold
 1. At any rate in the range, the listed route costs exactly what a fresh shortest-path search would
@@ -17,14 +22,17 @@ None.
    time, and there's a best tree after each.
 8. No breakpoint is listed where nothing changes, for the tree or for a destination.
 9. A loss is never negative, and is exactly what fresh shortest-path searches would give. A survey's
-   loss is the sum of all its travelers' losses.
+   loss is the sum of all its travelers' losses, including those that were pooled into it.
 10. The closest rates, and the rates within an allowance, are all such rates in the range and no
     others, for a route or a survey.
 11. With an allowance of 0, a route gets just the rates that explain it.
 12. The order of a survey's trips changes no answer, and a trip with three travelers is the same as
     three trips.
-13. A refused trip leaves the survey as it was.
+13. A refused trip or pooling leaves the survey as it was.
 14. A survey keeps no sweep in memory, and its time doesn't grow with the square of its trips.
+15. Pooling never changes the second survey, and what I add to either one later doesn't change the
+    other.
+16. If none is refused, the order in which I pool surveys into one changes no answer.
 
 ## Other rules
 - A negative rate is refused, since an edge could then cost less than nothing.
@@ -44,3 +52,7 @@ None.
 - A trip with several faults is refused for the first of these: a bad route, fewer than 1 traveler,
   a range that isn't the survey's, and the survey's limits. A bad route is also named before a bad
   rate or allowance.
+- A pooling with both faults is refused for its range, and not for the survey's limits.
+- A survey's own range decides what it can be pooled into, even if all its travelers came from
+  surveys with wider ones.
+- A survey may be pooled into itself, which counts its travelers twice.
