@@ -147,6 +147,15 @@ pub fn EnvelopeSum.add(edit self, take envelope: Envelope) {
   @parts.push(merged)
 }
 
+pub fn EnvelopeSum.add_all(edit self, other: EnvelopeSum) {
+  proved require @most().plus(other.most()).fits()
+
+  claim @most().is_within((old self).most().plus(other.most()))
+  claim every rate: Rate { @line(rate) == (old self).line(rate).plus(other.line(rate)) }
+
+  for part in other.parts { @add(part) }
+}
+
 pub fn EnvelopeSum.at(self, rate: Rate) -> Cost {
   claim result.line() == @line(rate)
 

@@ -42,3 +42,33 @@ test "a sum of many envelopes has few parts, and repeated rates take no more roo
 
   expect repeated.parts.map(part => part.steps.size) == [2]
 }
+
+fn sum_of(envelopes: [Costs]) -> EnvelopeSum {
+  var sum = EnvelopeSum()
+  for costs in envelopes { sum.add(envelope_of(costs)) }
+  sum
+}
+
+test "adding a sum is the same as adding its envelopes" (first: List<Costs>, second: List<Costs>) {
+  var sum = sum_of(first)
+  sum.add_all(sum_of(second))
+  one_by_one = sum_of(first + second)
+  for halves in 0..26 {
+    expect sum.at(Rate(halves, 2)) == one_by_one.at(Rate(halves, 2))
+  }
+}
+
+test "a sum of many sums has few parts" {
+  var total = EnvelopeSum()
+  for first in 0..10_000 by 100 {
+    var sum = EnvelopeSum()
+    for rate in first..first + 100 {
+      var envelope = Envelope()
+      envelope.push(Rate(rate), Cost { money: 1 })
+      sum.add(envelope)
+    }
+
+    total.add_all(sum)
+    expect total.parts.size <= 14
+  }
+}
