@@ -70,6 +70,23 @@ pub fn Survey.add(edit self, atlas: Atlas, chosen: [Int], travelers: Int = 1) fa
   }
 }
 
+// Adds all of another survey's travelers, with the money and the time that they counted there. This
+// survey keeps its range. If the pooling is refused, it stays as it was.
+//
+// A survey doesn't know its losses outside its range, so the other's has to cover this one's. That
+// isn't needed if it's empty or its routes cost nothing, since it then loses 0 at every rate.
+pub fn Survey.pool(edit self, other: Survey) fails Problem {
+  is_covered = other.range.has(@range.low) and other.range.has(@range.high)
+  if not is_covered and other.counted != Cost {} { fail :range_not_covered }
+  count = @travelers.checked_add(other.travelers) else fail :survey_too_large
+  counted = @counted.add(other.counted) catch _ { fail :survey_too_large }
+
+  @travelers = count
+  @counted = counted
+  @chosen = added(@chosen, other.chosen)
+  @best.add_all(other.best)
+}
+
 pub fn Survey.traveler_count(self) -> Int { @travelers }
 
 // What all the travelers lose at a rate.

@@ -20,6 +20,7 @@ pub type Problem =
   | too_few_travelers(Int)
   | different_range
   | survey_too_large
+  | range_not_covered
 
 Problem is Shown {
   fn text(self) -> Text {
@@ -40,6 +41,7 @@ Problem is Shown {
       :too_few_travelers(count) => "the trip has {count} travelers, and needs at least 1"
       :different_range => "the range that was swept isn't the survey's"
       :survey_too_large => "the survey's travelers, money or time would be more than 2^63 - 1"
+      :range_not_covered => "the second survey's range doesn't cover all of the first's"
     }
   }
 }

@@ -16,4 +16,5 @@ test message {
   :too_few_travelers(0)   => "the trip has 0 travelers, and needs at least 1"
   :different_range        => "the range that was swept isn't the survey's"
   :survey_too_large       => "the survey's travelers, money or time would be more than 2^63 - 1"
+  :range_not_covered      => "the second survey's range doesn't cover all of the first's"
 }

@@ -1,0 +1,187 @@
+// Worked cases for pooling one survey into another.
+import bestroute { Atlas, Edge, Interval, Rate, Survey }
+
+const top = Int.max_value()
+
+// Edges 0 and 1 break even at 1/4, and edges 2 and 3 at 1/2.
+const roads: List<Edge> = [
+  Edge { from: 0, to: 1, money: 2, time: 35 },
+  Edge { from: 0, to: 1, money: 7, time: 15 },
+  Edge { from: 1, to: 2, money: 1, time: 20 },
+  Edge { from: 1, to: 2, money: 6, time: 10 },
+]
+
+fn between(low: Int, high: Int) -> Interval { Interval(Rate(low), Rate(high)) }
+
+fn sweep_roads(source: Int, range: Interval = between(0, 2)) -> Atlas {
+  bestroute.sweep(3, roads, source, range)
+}
+
+fn survey_of(atlas: Atlas, route: [Int], travelers: Int = 1) -> Survey {
+  var survey = Survey(atlas.range())
+  survey.add(atlas, route, travelers)
+  survey
+}
+
+fn survey_a(range: Interval = between(0, 2)) -> Survey { survey_of(sweep_roads(0, range), [0]) }
+
+fn survey_b(range: Interval = between(0, 2)) -> Survey {
+  survey_of(sweep_roads(1, range), [3], travelers: 2)
+}
+
+fn summary(survey: Survey) -> Text {
+  closest = survey.closest_rates()
+  "{survey.traveler_count()} closest at {closest.rates}, losing {closest.loss}"
+}
+
+fn allowed(survey: Survey, allowance: Int) -> Text {
+  survey.rates_within(allowance).map(rates => "{rates}") else "none"
+}
+
+fn check_a_and_b(survey: Survey) {
+  expect summary(survey) == "3 closest at 1/4 to 1/2, losing 5"
+  expect "{survey.loss_at(Rate(0))}" == "10"
+  expect allowed(survey, 4) == "none" and allowed(survey, 6) == "1/5 to 11/20"
+}
+
+test "the first survey answers for both, and the second stays as it was" {
+  var a = survey_a(), b = survey_b()
+  a.pool(b)
+  check_a_and_b(a)
+  expect summary(b) == "2 closest at 1/2 to 2, losing 0"
+  b.pool(survey_a())
+  check_a_and_b(b)
+}
+
+test "a trip that's added to either survey later doesn't change the other" {
+  var a = survey_a(), b = survey_b()
+  a.pool(b)
+  b.add(sweep_roads(1), [2])
+  check_a_and_b(a)
+  expect summary(b) == "3 closest at 1/2 to 1/2, losing 0"
+  a.add(sweep_roads(0), [1], travelers: 4)
+  expect summary(a) == "7 closest at 1/4 to 1/2, losing 5"
+  expect summary(b) == "3 closest at 1/2 to 1/2, losing 0"
+}
+
+test "pooling a survey twice counts its travelers twice" {
+  var a = survey_a()
+  b = survey_b()
+  a.pool(b)
+  a.pool(b)
+  expect summary(a) == "5 closest at 1/2 to 1/2, losing 5" and "{a.loss_at(Rate(0))}" == "20"
+}
+
+test "a survey can be pooled into itself" {
+  var b = survey_b()
+  b.pool(b)
+  expect summary(b) == "4 closest at 1/2 to 2, losing 0" and "{b.loss_at(Rate(0))}" == "20"
+}
+
+test "an empty survey adds nothing" {
+  var a = survey_a(), empty = Survey(between(0, 2))
+  a.pool(empty)
+  empty.pool(survey_a())
+  expect summary(each(a, empty)) == "1 closest at 0 to 1/4, losing 0"
+}
+
+test "the first survey keeps its range" {
+  var a = survey_a()
+  a.pool(survey_b(between(0, 3)))
+  check_a_and_b(a)
+  expect a.loss_at(Rate(3)) fails :rate_out_of_range
+  expect allowed(a, 100) == "0 to 2"
+  expect a.add(sweep_roads(1, between(0, 3)), [3]) fails :different_range
+}
+
+test "the second survey's range may start lower" {
+  var survey = Survey(between(1, 2))
+  survey.pool(survey_a())
+  expect summary(survey) == "1 closest at 1 to 1, losing 15" and allowed(survey, 20) == "1 to 5/4"
+  survey.add(sweep_roads(1, between(1, 2)), [2])
+  expect summary(survey) == "2 closest at 1 to 1, losing 20"
+}
+
+test "the first survey's range may end at one of the second's breakpoints" {
+  var below = Survey(Interval(Rate(0), Rate(1, 2))), only = Survey(Interval(Rate(1, 2), Rate(1, 2)))
+  below.pool(survey_b())
+  only.pool(survey_b())
+  expect summary(each(below, only)) == "2 closest at 1/2 to 1/2, losing 0"
+  expect allowed(below, 5) == "1/4 to 1/2" and allowed(only, 5) == "1/2 to 1/2"
+}
+
+test "a survey is refused if it doesn't know its losses at all the first's rates" {
+  var a = survey_a()
+  a.pool(survey_b())
+  range = each(between(1, 2), between(0, 0), between(1, 3), between(3, 4))
+  expect a.pool(survey_b(range)) fails :range_not_covered
+  check_a_and_b(a)
+}
+
+test "a survey's own range has to cover the first's, wherever its travelers came from" {
+  var narrow = Survey(between(1, 2)), a = survey_a()
+  narrow.pool(survey_b())
+  expect a.pool(narrow) fails :range_not_covered
+}
+
+test "a survey that can't lose at any rate may have any range" {
+  var a = survey_a()
+  range = each(between(1, 2), between(0, 0), between(3, 4))
+  a.pool(Survey(range))
+  a.pool(survey_b())
+  check_a_and_b(a)
+  a.pool(survey_of(sweep_roads(0, range), [], travelers: 4))
+  expect summary(a) == "7 closest at 1/4 to 1/2, losing 5"
+}
+
+test "a pooled traveler counts the money that they did in their own survey" {
+  edges = [
+    Edge { from: 0, to: 1, money: 0, time: 2 },
+    Edge { from: 0, to: 1, money: 1 << 62, time: 0 },
+  ]
+
+  wide = survey_of(bestroute.sweep(2, edges, source: 0, between(0, top)), [0])
+  var narrow = Survey(between(0, 1))
+  narrow.pool(wide)
+  expect narrow.pool(wide) fails :survey_too_large
+  expect summary(narrow) == "1 closest at 0 to 1, losing 0"
+
+  // They go on counting it in the next survey, too.
+  var next = Survey(between(0, 1))
+  next.pool(narrow)
+  expect next.pool(narrow) fails :survey_too_large
+}
+
+test "a pooled traveler counts the time that they did in their own survey" {
+  // These take 15 in time, but count the 35 of edge 0, which only wins below 1/4.
+  wide = survey_of(sweep_roads(0), [1], travelers: top / 35)
+  var narrow = Survey(between(1, 2))
+  narrow.pool(wide)
+  expect narrow.pool(survey_b()) fails :survey_too_large
+  expect narrow.add(sweep_roads(0, between(1, 2)), [1]) fails :survey_too_large
+  expect summary(narrow) == "{top / 35} closest at 1 to 2, losing 0"
+}
+
+test "pooled surveys may have as many travelers as fit in an Int" {
+  var one = survey_of(sweep_roads(0), []), most = survey_of(sweep_roads(0), [], travelers: top - 1)
+  most.pool(one)
+  expect most.pool(one) fails :survey_too_large
+  expect one.pool(most) fails :survey_too_large
+  expect most.traveler_count() == top and one.traveler_count() == 1
+}
+
+test "pooled surveys may have all the money and time there is" {
+  edges = [Edge { from: 0, to: 1, money: 1, time: 0 }, Edge { from: 0, to: 2, money: 0, time: 1 }]
+  doubled = edges.map(edge => Edge { ..edge, money: 2 * edge.money, time: 2 * edge.time })
+  route = [each(0, 1)]
+  one = survey_of(bestroute.sweep(3, edges, source: 0, between(0, 2)), route)
+  var most = survey_of(bestroute.sweep(3, doubled, source: 0, between(0, 2)), route, top / 2)
+  most.pool(one)
+  expect most.pool(one) fails :survey_too_large
+  expect summary(most) == "{top / 2 + 1} closest at 0 to 2, losing 0"
+}
+
+test "a pooling with both faults is refused for its range" {
+  var most = survey_of(sweep_roads(0), [], travelers: top)
+  expect most.pool(survey_b(between(1, 2))) fails :range_not_covered
+}
