@@ -182,3 +182,98 @@ test "a survey takes travelers right up to its limit" (groups: Groups, a: Quarte
     expect survey.loss_at(closest.rates.high) == closest.loss
   }
 }
+
+// Each has some trips, and the rates that its range reaches down to and up to, if the pool's
+// doesn't.
+type Districts = List<(Groups, Quarters, Quarters)> where it.size <= 3
+
+fn widened(range: Interval, below: Quarters, above: Quarters) -> Interval {
+  (low, high) = (Rate(below, 4), Rate(above, 4))
+  Interval(
+    if low.is_below(range.low) { low } else { range.low },
+    if range.high.is_below(high) { high } else { range.high },
+  )
+}
+
+fn survey_of(trips: [Trip], range: Interval) -> Survey {
+  var survey = Survey(range)
+  for trip in trips { survey.add(trip.sweep(range), trip.route, trip.travelers) }
+  survey
+}
+
+test "a survey keeps the rules after each pooling, and each trip between them" (
+  districts: Districts,
+  seed: u64,
+  a: Quarters,
+  b: Quarters,
+) {
+  cost_limit = each(6, 1000)
+  range = range_of(a, b)
+  var pool = Survey(range), trips = List<Trip>()
+  for at, (groups, below, above) in districts {
+    theirs = random_trips(groups, cost_limit)
+    pool.pool(survey_of(theirs, widened(range, below, above)))
+    trips.extend(theirs)
+    check_survey(trips, range, pool)
+
+    own = random_trip(seed +% u64(at), cost_limit)
+    pool.add(own.sweep(range), own.route)
+    trips.push(own)
+  }
+
+  check_survey(trips, range, pool)
+}
+
+test "whatever the two ranges, a pooling keeps the rules or is refused and changes nothing" (
+  mine: Groups,
+  theirs: Groups,
+  ends: [Quarters; 4],
+) {
+  [a, b, c, d] = ends
+  range = range_of(a, b)
+  my_trips = random_trips(mine, cost_limit: 20)
+  their_trips = random_trips(theirs, cost_limit: 20)
+  var survey = survey_of(my_trips, range)
+  other = survey_of(their_trips, range_of(c, d))
+  is_free = their_trips.all(
+    trip => trip.route.all(edge => trip.edges[edge].money == 0 and trip.edges[edge].time == 0)
+  )
+
+  if is_free or (min(c, d) <= min(a, b) and max(a, b) <= max(c, d)) {
+    survey.pool(other)
+    check_survey(my_trips + their_trips, range, survey)
+  } else {
+    expect survey.pool(other) fails :range_not_covered
+    check_survey(my_trips, range, survey)
+  }
+
+  check_survey(their_trips, range_of(c, d), other)
+}
+
+test "the order and the grouping of poolings change no answer" (
+  districts: Districts,
+  a: Quarters,
+  b: Quarters,
+  allowance: u8,
+) {
+  range = range_of(a, b)
+  surveys = districts.map(((groups, below, above)) => {
+    survey_of(random_trips(groups, cost_limit: 20), widened(range, below, above))
+  })
+
+  var forward = Survey(range), backward = Survey(range), nested = Survey(range)
+  for survey in reverse surveys { backward.pool(survey) }
+  for survey in surveys {
+    forward.pool(survey)
+    inner = replace(edit nested, Survey(range))
+    nested.pool(survey)
+    nested.pool(inner)
+  }
+
+  for other in [backward, nested] {
+    expect forward.traveler_count() == other.traveler_count()
+    expect twelfths(range).all(rate => forward.loss_at(rate) == other.loss_at(rate))
+    expect forward.closest_rates() == other.closest_rates()
+    expect forward.rates_within(allowance) == other.rates_within(allowance)
+  }
+}

@@ -1,6 +1,6 @@
 // Shapes on which a careless sweep or survey takes quadratic time, at sizes where that would time
 // out.
-import bestroute { Edge, Interval, Rate, Survey }
+import bestroute { Atlas, Edge, Interval, Rate, Survey }
 
 const size = 50_000
 
@@ -53,16 +53,31 @@ test "each of many winners has its closest rates found without listing the other
   }
 }
 
+// Edge 1 pays the toll, and saves 1 in time.
+fn sweep_toll(toll: Int) -> Atlas {
+  edges = [
+    Edge { from: 0, to: 1, money: 0, time: 1 },
+    Edge { from: 0, to: 1, money: toll, time: 0 },
+  ]
+
+  bestroute.sweep(2, edges, source: 0, every_rate())
+}
+
 test "a survey whose every trip has a breakpoint of its own can be asked after each" {
   var survey = Survey(every_rate())
   for toll in 1..=size {
-    edges = [
-      Edge { from: 0, to: 1, money: 0, time: 1 },
-      Edge { from: 0, to: 1, money: toll, time: 0 },
-    ]
-
     // Every other traveler pays the toll, so the closest rates are at the median of the tolls.
-    survey.add(bestroute.sweep(2, edges, source: 0, every_rate()), [toll % 2])
+    survey.add(sweep_toll(toll), [toll % 2])
     expect survey.closest_rates().rates.low == Rate((toll + 1) / 2)
+  }
+}
+
+test "many surveys, each with breakpoints of its own, can be pooled and asked after each" {
+  var pool = Survey(every_rate())
+  for first in 1..=size by 2 {
+    var survey = Survey(every_rate())
+    for toll in first..first + 2 { survey.add(sweep_toll(toll), [toll % 2]) }
+    pool.pool(survey)
+    expect pool.closest_rates().rates.low == Rate((first + 1) / 2)
   }
 }
