@@ -2,26 +2,10 @@
 // 1, but misjudge each street by up to 15%.
 import bestroute { Edge, Interval, Rate, Survey }
 import random
-
-const side = 100
-
-fn city() -> List<Edge> {
-  var rng = random.new(1), edges = List<Edge>()
-  for node in 0..side * side {
-    var neighbors = List<Int>()
-    if node % side + 1 < side { neighbors.push(node + 1) }
-    if node / side + 1 < side { neighbors.push(node + side) }
-    for neighbor in neighbors {
-      street = Edge { from: node, to: neighbor, money: rng.below(1000), time: rng.below(1000) }
-      edges.extend([street, Edge { ..street, from: neighbor, to: node }])
-    }
-  }
-
-  edges
-}
+import ./city { side }
 
 fn main() {
-  edges = city()
+  edges = city.streets()
   range = Interval(Rate(0), Rate.highest())
   var rng = random.new(2), survey = Survey(range), total: i128 = 0
   for _ in 0..20 {
