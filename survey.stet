@@ -12,6 +12,7 @@ pub type Survey {
   counted: Cost = Cost {},
 }
   claim @chosen.line().is_within(@counted.line()) and @best.most().is_within(@counted.line())
+  claim if @travelers == 0 { @counted == Cost {} }
   claim is_sound(self)
 
 // A survey with no trips, for sweeps of this range.
@@ -76,11 +77,39 @@ pub fn Survey.add(edit self, atlas: Atlas, chosen: [Int], travelers: Int = 1) fa
 // A survey doesn't know its losses outside its range, so the other's has to cover this one's. That
 // isn't needed if it's empty or its routes cost nothing, since it then loses 0 at every rate.
 pub fn Survey.pool(edit self, other: Survey) fails Problem {
+  claim succeeds == (old self).can_pool(other)
+  claim if fails { identical(self, old self) }
+  claim if succeeds {
+    @range == old @range
+      and @travelers == old @travelers + other.travelers
+      and @counted.line() == (old @counted).line().plus(other.counted.line())
+  }
+
+  // The loss grows by the other's.
+  claim if succeeds {
+    every rate: Rate {
+      if @range.has(rate) {
+        scaled_loss(self, rate) == scaled_loss(old self, rate) + scaled_loss(other, rate)
+      }
+    }
+  }
+
+  // It never relies on best routes that weren't swept. A route that costs nothing is always best.
+  claim if succeeds {
+    every rate: Rate {
+      if @range.has(rate) and not other.range.has(rate) {
+        other.chosen == Cost {} and scaled_loss(self, rate) == scaled_loss(old self, rate)
+      }
+    }
+  }
+
   is_covered = other.range.has(@range.low) and other.range.has(@range.high)
   if not is_covered and other.counted != Cost {} { fail :range_not_covered }
   count = @travelers.checked_add(other.travelers) else fail :survey_too_large
   counted = @counted.add(other.counted) catch _ { fail :survey_too_large }
 
+  proof is_sound_within(other, @range)
+  proof pool_is_sound(self, other)
   @travelers = count
   @counted = counted
   @chosen = added(@chosen, other.chosen)
@@ -113,6 +142,35 @@ pub fn Survey.rates_within(self, allowance: Int) -> Interval? fails Problem {
   loss.rates_within(self, allowance)
 }
 
+// The answers depend only on the range and the losses. Trips and poolings just add to the losses,
+// so their order changes no answer.
+pub proof fn same_losses_same_answers(a: Survey, b: Survey, rate: Rate, allowance: Int) {
+  require a.range == b.range
+  require every each: Rate {
+    if a.range.has(each) { scaled_loss(a, each) == scaled_loss(b, each) }
+  }
+
+  claim (a.loss_at(rate) succeeds) == (b.loss_at(rate) succeeds)
+  claim if a.loss_at(rate) returns loss { b.loss_at(rate) == loss }
+  claim a.closest_rates() == b.closest_rates()
+  claim (a.rates_within(allowance) succeeds) == (b.rates_within(allowance) succeeds)
+  claim if a.rates_within(allowance) returns rates { b.rates_within(allowance) == rates }
+
+  if a.loss_at(rate) returns first and b.loss_at(rate) returns second {
+    one_loss(a, rate, first, second)
+  }
+
+  prove is_closest(a, b.closest_rates())
+  one_closest(a, a.closest_rates(), b.closest_rates())
+  prove every answer: Interval? {
+    is_within(a, allowance, answer) == is_within(b, allowance, answer)
+  }
+
+  if a.rates_within(allowance) returns first and b.rates_within(allowance) returns second {
+    one_answer(a, allowance, first, second)
+  }
+}
+
 Survey is Choice {
   fn range(self) -> Interval { @range }
 
@@ -141,4 +199,14 @@ spec fn Survey.counted_with(self, trip: Trip, travelers: Int) -> Line {
   most = trip.most_until(trip.atlas.history.last_stage())
   each = Line { money: max(trip.cost.money, most.money), time: max(trip.cost.time, most.time) }
   @counted.line().plus(each.times(travelers))
+}
+
+spec fn Survey.can_pool(self, other: Survey) -> Bool {
+  is_covered = every rate: Rate {
+    if @range.has(rate) { other.range.has(rate) }
+  }
+
+  (is_covered or other.counted == Cost {})
+    and @travelers + other.travelers <= Int.max_value()
+    and @counted.line().plus(other.counted.line()).fits()
 }

@@ -153,11 +153,18 @@ pub fn EnvelopeSum.add_all(edit self, other: EnvelopeSum) {
   claim @most().is_within((old self).most().plus(other.most()))
   claim every rate: Rate { @line(rate) == (old self).line(rate).plus(other.line(rate)) }
 
-  for part in other.parts { @add(part) }
+  for at, part in other.parts {
+    invariant @most().is_within((old self).most().plus(most_of(other.parts[..at])))
+    invariant every rate: Rate {
+      @line(rate) == (old self).line(rate).plus(total_of(other.parts[..at], rate))
+    }
+
+    @add(part)
+  }
 }
 
 pub fn EnvelopeSum.at(self, rate: Rate) -> Cost {
-  claim result.line() == @line(rate)
+  claim result.line() == @line(rate) and result.line().is_within(@most())
 
   var total = Cost {}
   for at, part in @parts {
