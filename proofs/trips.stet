@@ -128,10 +128,6 @@ proof fn is_least(survey: Survey, closest: Closest, rate: Rate, loss: Fraction) 
   spec least = closest.loss
 
   claim least.numerator * loss.denominator <= loss.numerator * least.denominator
-
-  prove scaled_loss(survey, rate) * least.denominator >= least.numerator * rate.denominator
-  prove least.numerator * loss.denominator * rate.denominator
-    <= loss.numerator * least.denominator * rate.denominator
 }
 
 proof fn one_answer<C: Choice>(choice: C, allowance: Int, a: Interval?, b: Interval?) {
@@ -211,9 +207,6 @@ proof fn is_sound_within(survey: Survey, range: Interval) {
 
   claim every rate: Rate {
     if range.has(rate) and not survey.range.has(rate) { survey.counted == Cost {} }
-  } by {
-    order_is_transitive(survey.range.low, range.low, rate)
-    order_is_transitive(rate, range.high, survey.range.high)
   }
 
   claim every rate: Rate {
@@ -240,7 +233,6 @@ proof fn pool_is_sound(first: Survey, second: Survey) {
     }
   } by {
     totals_add(first.best.line(rate), second.best.line(rate), rate)
-    totals_add(first.chosen.line(), second.chosen.line(), rate)
     prove if range.has(rate) {
       scaled_loss(first, rate) >= 0 and scaled_loss(second, rate) >= 0
     }
