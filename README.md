@@ -61,6 +61,19 @@ fn main() {
 They lose at most 6 at 1/5 to 11/20
 ```
 
+If you keep a survey for each district, `pool` fits one rate to several of them, with no need to
+sweep or add their trips again. Start from an empty survey, so that they all stay as they are:
+
+```stet
+var region = Survey(range)
+region.pool(north)
+region.pool(south)
+Console.print("Together they're closest at {region.closest_rates().rates}")
+```
+
+A survey doesn't know its losses outside its range, so each district's range has to cover the
+region's. If their ranges differ, give the region the rates that they share.
+
 demo/main.stet is a longer example, with named towns, hourly rates and a survey. Build it with
 `stet build demo/main.stet -o tmp/demo`.
 
@@ -77,6 +90,7 @@ demo/main.stet is a longer example, with named towns, hourly rates and a survey.
 | `atlas.rates_within(edges, allowance)` | The interval of rates at which it loses at most so much money, or none |
 | `Survey(range)` | An empty survey, for sweeps of that range |
 | `survey.add(atlas, edges, travelers)` | Nothing. It adds a trip, which has 1 traveler unless you say |
+| `survey.pool(other)` | Nothing. It adds all the other survey's travelers, and leaves that one as it was |
 | `survey.loss_at(rate)`, `survey.closest_rates()`, `survey.rates_within(allowance)` | The same answers, for the sum of all its travelers' losses |
 | `survey.traveler_count()` | How many travelers it has |
 | `atlas.tree_at(rate)` | The last edge of each node's best route |
@@ -99,6 +113,11 @@ demo/main.stet is a longer example, with named towns, hourly rates and a survey.
   travelers, money and time each have to add up to at most 2^63 - 1. For that, a traveler counts the
   most money of their own route and the winners listed for their destination, and likewise the most
   time. A refused trip leaves the survey as it was.
+- A survey keeps its own range when you pool another into it. The other's range has to cover it,
+  unless the other is empty or its routes cost nothing. Toward the limits, a pooled traveler counts
+  what they did in the survey that they came from. A refused pooling leaves the survey as it was.
+- Pooling a survey twice counts its travelers twice. What you add to either survey afterward doesn't
+  change the other.
 - Bad input to a call fails with a `Problem` that says what's wrong.
 
 ## Speed
@@ -124,6 +143,10 @@ atlas, but only 32 bytes for each breakpoint of its trips, and it merges those t
 question takes a few binary searches. test/city_survey.stet adds 20,000 trips from 20 sources in the
 grid of 10,000 nodes, and takes under 3 s and 20 MB, including its sweeps. Asking after every trip
 adds less than a second.
+
+Pooling copies the other survey's breakpoints and merges them in. In that grid,
+test/city_pooling.stet pools 1,000 surveys of 20 trips each in 20 ms. Adding those trips takes
+700 ms, and their 200 sweeps take 9 s.
 
 ## What's proved
 
@@ -168,6 +191,13 @@ These hold for every graph and range.
   the limits aren't passed. Toward those, a traveler counts the money of their own route or the last
   winner, whichever is more, and the time of their own route or the first winner. A refused trip
   changes nothing.
+- Pooling adds the second survey's loss to the first's, at every rate in the first's range, and adds
+  its travelers and the money and time that they counted. The first keeps its range.
+- A pooling is taken just when the limits aren't passed, and the second survey's range covers the
+  first's or else it counts no money and no time, like an empty one. A refused pooling changes
+  nothing.
+- Two surveys with the same range and the same losses give the same answers to the three questions.
+  So the order of the poolings changes none of them.
 
 **Numbers and limits**
 - `cost.at(rate)` is exactly `money + rate * time`, and `cost.add` is exact or else refused.
@@ -188,6 +218,10 @@ These are only tested:
 - That three shapes of graph don't take quadratic time. Others do, as Speed says above.
 - That a survey's limits agree with the winners that `routes_to` lists, and `traveler_count`.
 - That a survey's time doesn't grow with the square of its trips, even if it's asked after each.
+- That pooling takes no longer than adding the trips did, and that a survey of any range can be
+  pooled if its routes cost nothing.
+- That pooling leaves the second survey alone, and that the two share nothing afterward. The
+  language sees to that too, since `pool` can only read it.
 - That `max_nodes` is 10,000,000 by default, and that so many nodes can be swept.
 
 One thing is checked at run time, in your own code. If you build or change a `Cost` yourself, a
