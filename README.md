@@ -166,8 +166,9 @@ These hold for every graph and range.
 
 **The tree**
 - Following the edges of `tree_at` back from any node that can be reached gives a best route to it.
-  It's the route that `route_at` gives, and that `routes_to` lists from that rate on. The source has
-  no edge, and nor has a node that can't be reached.
+  It's the route that `route_at` gives, and the one that `routes_to` lists for that rate, or the
+  later of the two at a breakpoint. The source has no edge, and nor has a node that can't be
+  reached.
 - `breakpoints` has, in rising order, just the rates strictly inside the range at which some node
   has two best routes that take different times.
 - Starting from the tree at the low end, the `swaps` up to any rate give `tree_at` of that rate.
@@ -176,28 +177,30 @@ These hold for every graph and range.
   only swapped at a rate where its best route gets faster, and at most once there.
 
 **Losses and surveys**
-- A route's loss is exactly what it costs, less what a route that no other beats costs. An empty
-  survey loses 0, and a trip adds its loss, times its travelers, at every rate in the range. So the
-  order and the grouping of the trips make no difference to the loss. No loss is negative.
+- A route's loss is exactly what it costs, less what the best route to the same place costs. No loss
+  is negative.
+- An empty survey loses 0, and a trip adds its loss, times its travelers, at every rate in the
+  range.
 - For a route or a survey, `closest_rates` gives all the rates in the range at which the loss is
   least, and no others, along with that loss.
 - `rates_within` gives all the rates in the range at which the loss is at most the allowance, and no
   others. Each end is an end of the range, or else loses exactly the allowance.
 - With an allowance of 0, a route gets just what `explain` gives.
-- The three questions take just the routes that `explain` takes. Beyond that, they only refuse a
-  rate outside the range, a negative allowance, or an answer with an end that no `Rate` can hold
-  exactly.
-- A survey takes a trip just when its route is good, it has a traveler, the ranges are the same, and
-  the limits aren't passed. Toward those, a traveler counts the money of their own route or the last
-  winner, whichever is more, and the time of their own route or the first winner. A refused trip
-  changes nothing.
+- `loss_at`, `closest_rates` and `rates_within` accept the same routes as `explain`. Beyond that,
+  they only refuse a rate outside the range, a negative allowance, or an answer with an end that no
+  `Rate` can hold exactly.
+- A survey accepts a trip just when `explain` accepts its route, it has at least one traveler, its
+  atlas has the survey's range, and the survey stays within its limits.
+- Toward those limits, a traveler counts their own route's money or the last winner's, whichever is
+  more. They count their own route's time or the first winner's, whichever is more.
 - Pooling adds the second survey's loss to the first's, at every rate in the first's range, and adds
   its travelers and the money and time that they counted. The first keeps its range.
-- A pooling is taken just when the limits aren't passed, and the second survey's range covers the
-  first's or else it counts no money and no time, like an empty one. A refused pooling changes
-  nothing.
-- Two surveys with the same range and the same losses give the same answers to the three questions.
-  So the order of the poolings changes none of them.
+- A pooling is accepted just when the first survey stays within its limits, and the second's range
+  covers the first's. Any range will do if the second counts no money and no time, as when it's
+  empty.
+- A refused trip or pooling changes nothing.
+- Two surveys with the same range and the same losses give the same `loss_at`, `closest_rates` and
+  `rates_within`. So if none is refused, the order of the trips and poolings changes none of those.
 
 **Numbers and limits**
 - `cost.at(rate)` is exactly `money + rate * time`, and `cost.add` is exact or else refused.
@@ -206,20 +209,23 @@ These hold for every graph and range.
 - Every call ends, and none panics. In particular, the limit on costs keeps every sum from
   overflowing.
 - `sweep`, `routes_to`, `route_at`, `explain`, `tree_at`, `Rate` and `Interval` refuse bad input,
-  and nothing else.
+  and nothing else. That includes input over the limits above, and a chosen route whose money or
+  time adds up to more than 2^63 - 1, which can only happen if it repeats an edge.
 
 The proofs say nothing about time or memory. A graph that's too large for your machine still stops
 the program, and so can a node count alone if you raise `max_nodes` that far.
 
 These are only tested:
 - Which `Problem` a refusal gives, how values are printed, and `to_float`.
-- That a node keeps its edge when another only ties with it. It may not if its edge is free, costing
-  no money and no time.
+- That a node isn't swapped to an edge whose route has the same money and time as its own. That can
+  still happen if its own edge costs no money and no time.
 - That three shapes of graph don't take quadratic time. Others do, as Speed says above.
-- That a survey's limits agree with the winners that `routes_to` lists, and `traveler_count`.
+- That the first and last winners that count toward a survey's limits are those that `routes_to`
+  lists.
+- That `traveler_count` returns the number of travelers that the survey has counted.
 - That a survey's time doesn't grow with the square of its trips, even if it's asked after each.
-- That pooling takes no longer than adding the trips did, and that a survey of any range can be
-  pooled if its routes cost nothing.
+- That pooling takes no longer than adding the trips did.
+- That a survey whose routes cost nothing counts no money and no time, so that any range will do.
 - That pooling leaves the second survey alone, and that the two share nothing afterward. The
   language sees to that too, since `pool` can only read it.
 - That `max_nodes` is 10,000,000 by default, and that so many nodes can be swept.
