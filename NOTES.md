@@ -1,12 +1,7 @@
 # Notes
 
 ## Open questions
-- Is it right to refuse a pooling when the second survey's range doesn't cover the first's? The
-  ticket says that the ranges needn't be the same, and its cases only pool a wider range into a
-  narrower one. But a survey doesn't know the best routes outside its range, and keeps no sweep to
-  find them (rule 14), so the pooled losses there would be wrong (rule 9). I refuse it, unless the
-  second survey is empty or its routes cost nothing, since it then loses 0 at every rate. To pool
-  such districts, start from an empty survey of the rates that they share.
+None.
 
 ## Rules that must always hold
 1. At any rate in the range, the listed route costs exactly what a fresh shortest-path search would
@@ -33,6 +28,11 @@
 15. Pooling never changes the second survey, and what I add to either one later doesn't change the
     other.
 16. If none is refused, the order in which I pool surveys into one changes no answer.
+17. The listing without edges has exactly the intervals, money and time of the full listing. It's
+    empty, or refused, just when that is.
+18. That listing's memory may grow with the number of winners and with the length of one route, but
+    not with their product. It takes no longer than the full listing.
+19. One loss or total is below another just when it's the smaller number. Asking is never refused.
 
 ## Other rules
 - A negative rate is refused, since an edge could then cost less than nothing.
