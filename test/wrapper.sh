@@ -15,6 +15,9 @@ cp "$root/package.stet" .
 stet add ../package local/bestroute
 sed 's,^import bestroute,import local/bestroute,' "$root/test/wrapper/tolls.stet" > tolls.stet
 
-stet build --lib python tolls.stet -o ../python
+for language in python rust go swift kotlin c js wasm; do
+  stet build --lib "$language" tolls.stet -o "../$language"
+done
+
 python3 -m zipfile -e ../python/*.whl ../installed
 PYTHONPATH=../installed python3 "$root/test/wrapper/caller.py"
