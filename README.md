@@ -119,6 +119,10 @@ demo/main.stet is a longer example, with named towns, hourly rates and a survey.
 - Pooling a survey twice counts its travelers twice. What you add to either survey afterward doesn't
   change the other.
 - Bad input to a call fails with a `Problem` that says what's wrong.
+- A wrapper for another language can pass that on, as in
+  `export fn f(toll: Int) -> Int fails bestroute.Problem`. Its caller gets the reason and its
+  numbers. For Python, its arguments and results need types of its own, even for an `Edge` or a
+  `Cost`. test/wrapper/ has an example.
 
 ## Speed
 
@@ -217,6 +221,8 @@ the program, and so can a node count alone if you raise `max_nodes` that far.
 
 These are only tested:
 - Which `Problem` a refusal gives, how values are printed, and `to_float`.
+- That a wrapper which passes on a `Problem` builds for each language, and that every reason reaches
+  Python with its numbers.
 - That a node isn't swapped to an edge whose route has the same money and time as its own. That can
   still happen if its own edge costs no money and no time.
 - That three shapes of graph don't take quadratic time. Others do, as Speed says above.

@@ -10,6 +10,7 @@ must terminate
 
 part trips, survey, proofs/bestroute, proofs/trips
 
+import ./problem
 import ./src/cost { added, same_totals_are_equal, times }
 import ./src/envelope { Envelope, EnvelopeSum }
 import ./src/history { History, are_at, rise_inside, stages_are_in_order, swaps_lead_to }
@@ -19,7 +20,6 @@ import ./src/loss {
   scaled_loss,
 }
 import ./src/network { Network, best_between, is_valid_graph, prepend }
-import ./src/problem
 import ./src/rate as rates { order_is_transitive, same_rates_are_equal }
 import ./src/swap as swapping { after_swaps, are_in_turn, leave_best_trees, swaps_up_to }
 import ./src/sweep as sweeping

@@ -1,9 +1,9 @@
 // A pair of costs, and its total at a rate. As the rate varies, the total is a straight line.
+import ../problem { Problem }
 import ./divisors {
   gcd_cancels, is_coprime, lowest_terms_are_unique, remainder_cancels, sum_is_coprime,
 }
 import ./line { Line, divides_total }
-import ./problem { Problem }
 import ./rate as rates { Amount, Positive, Rate }
 
 // At a rate, this comes to money + rate * time. The two can stand for any costs that add up.

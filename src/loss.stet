@@ -4,10 +4,10 @@
 // chosen ones, and rises once they're faster.
 part proofs/loss
 
+import ../problem { Problem }
 import ./cost as costs { Cost, Fraction, break_even }
 import ./divisors { lowest_terms_are_unique }
 import ./line { Line, cheap_between, faster_gains }
-import ./problem { Problem }
 import ./rate { Amount, Interval, Rate, order_is_transitive, same_rates_are_equal }
 
 // The route that one traveler chose, or those of many travelers added together.

@@ -1,9 +1,9 @@
 // The user's graph, once it has been checked.
 part proofs/network
 
+import ../problem { Problem }
 import ./cost { Cost }
 import ./line { Line, cheap_between }
-import ./problem { Problem }
 import ./rate { Rate }
 
 // A one-way edge. Nodes are numbered from 0, and an edge's number is its index in the user's list.

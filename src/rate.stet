@@ -1,6 +1,6 @@
 // Exchange rates, as exact fractions, and intervals of them.
+import ../problem { Problem }
 import ./divisors { gcd_cancels, is_coprime, lowest_terms_are_unique }
-import ./problem { Problem }
 
 pub type Amount = Int where it >= 0
 pub type Positive = Int where it >= 1

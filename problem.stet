@@ -1,4 +1,9 @@
-// The reasons for which the package refuses its input.
+// The reasons for which the package refuses its input. Callers know them as `bestroute.Problem`.
+//
+// A wrapper for another language can only fail with a type that's declared in a pub module, and an
+// alias there isn't enough.
+
+pub module
 
 pub type Problem =
   // Holds the numerator and the denominator.
