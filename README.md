@@ -97,6 +97,7 @@ demo/main.stet is a longer example, with named towns, hourly rates and a survey.
 | `atlas.swaps()`, `atlas.breakpoints()` | Each change to the tree, and the rates of those changes |
 | `route.cost.at(rate)` | The route's total, as an exact fraction |
 | `route.cost.add(other)` | The cost of two routes together. It's refused if a sum is over 2^63 - 1 |
+| `a.is_below(b)` | Whether one loss or total is less than another, exactly. It works for two rates too |
 | `Rate(25, 2)`, `Rate.highest()` | The rate 25/2, and a rate that no breakpoint is above |
 | `Interval(low, high)` | The rates from `low` to `high`. It's refused if it runs backward |
 

@@ -33,6 +33,16 @@ internal fn fraction(numerator: i128, denominator: Positive) -> Fraction {
   Fraction { numerator: numerator / divisor, denominator: denominator / divisor }
 }
 
+pub fn Fraction.is_below(self, other: Fraction) -> Bool {
+  claim result == (@numerator * other.denominator < other.numerator * @denominator)
+
+  // Those products may not fit in an i128, but they do once the whole parts are taken out.
+  (whole, other_whole) = (@numerator / @denominator, other.numerator / other.denominator)
+  if whole != other_whole { return whole < other_whole }
+  (rest, other_rest) = (@numerator % @denominator, other.numerator % other.denominator)
+  rest * other.denominator < other_rest * @denominator
+}
+
 // An approximation, for display.
 pub fn Fraction.to_float(self) -> F64 { F64(@numerator) / F64(@denominator) }
 

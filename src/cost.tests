@@ -40,3 +40,33 @@ test "a fraction is put in lowest terms, even if its numerator is too large for 
   expect "{fraction(0, 7)}, {fraction(12, 4)}, {fraction(10, 4)}" == "0, 3, 5/2"
   expect "{fraction(i128(Int.max_value()) * 6, 4)}" == "27670116110564327421/2"
 }
+
+test "small fractions are ordered as rates are" (a: u8, b: u8, c: u8, d: u8) {
+  expect fraction(a, Int(b) + 1).is_below(fraction(c, Int(d) + 1))
+    == Rate(a, Int(b) + 1).is_below(Rate(c, Int(d) + 1))
+}
+
+test "totals of any size at one rate are ordered as their costs are" (
+  a: Cost,
+  b: Cost,
+  top: Amount,
+  bottom: Positive,
+) {
+  rate = Rate(top, bottom)
+  expect a.at(rate).is_below(b.at(rate)) == a.is_cheaper(b, rate)
+}
+
+test "the largest totals are ordered, whatever their denominators" {
+  top = Int.max_value()
+  rates = [
+    Rate(top - 2, top - 1),
+    Rate(top - 1, top),
+    Rate(1),
+    Rate(top, top - 1),
+    Rate(top, 2),
+    Rate(top),
+  ]
+  totals = rates.map(rate => Cost { money: top, time: top }.at(rate))
+  (a, b) = (each(0..totals.size), each(0..totals.size))
+  expect totals[a].is_below(totals[b]) == (a < b)
+}

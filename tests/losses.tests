@@ -1,5 +1,5 @@
 // Worked cases for the loss of a route, and of a survey.
-import bestroute { Atlas, Closest, Edge, Interval, Rate, Survey }
+import bestroute { Atlas, Closest, Edge, Fraction, Interval, Rate, Survey }
 
 const top = Int.max_value()
 
@@ -41,6 +41,35 @@ test "a route that no rate explains has a loss at each rate in the range" {
 
 test "a loss may be too large for an Int" {
   expect sweep_extremes().loss_at([0], Rate(top)).numerator == i128(top) * top - top
+}
+
+// Expects that each loss is below the later ones, and not below itself or an earlier one.
+fn check_rising(losses: [Fraction]) {
+  for at, loss in losses {
+    for other_at, other in losses { expect loss.is_below(other) == (at < other_at) }
+  }
+}
+
+test "one loss is below another just when it's smaller" {
+  atlas = sweep_roads()
+  losses = [Rate(0), Rate(2, 7), Rate(1, 3)].map(rate => atlas.loss_at([0], rate))
+  expect "{losses}" == "[0, 5/7, 5/3]"
+  check_rising(losses)
+}
+
+test "losses that a float can't tell apart are ordered exactly" {
+  edges = [0, 1 << 53, (1 << 53) + 1].map(money => Edge { from: 0, to: 1, money, time: 0 })
+  atlas = bestroute.sweep(2, edges, source: 0, up_to(2))
+  check_rising([atlas.loss_at([1], Rate(1)), atlas.loss_at([2], Rate(1))])
+}
+
+test "losses are ordered even if their terms are too large to multiply out" {
+  edges = [0, top].map(cost => Edge { from: 0, to: 1, money: cost, time: cost })
+  atlas = bestroute.sweep(2, edges, source: 0, up_to(2))
+  losses = [Rate(top, top - 1), Rate(top - 1, top - 2)].map(rate => atlas.loss_at([1], rate))
+  expect "{losses[0]}" == "170141183460469231685570443531610226691/9223372036854775806"
+  expect "{losses[1]}" == "170141183460469231667123699457900675077/9223372036854775805"
+  check_rising(losses)
 }
 
 fn shown(closest: Closest) -> Text { "{closest.rates}, losing {closest.loss}" }
