@@ -72,7 +72,14 @@ Console.print("Together they're closest at {region.closest_rates().rates}")
 ```
 
 A survey doesn't know its losses outside its range, so each district's range has to cover the
-region's. If their ranges differ, give the region the rates that they share.
+region's. If their ranges differ, give the region the rates that they share:
+
+```stet
+(a, b) = (north.range(), south.range())
+low = if a.low.is_below(b.low) { b.low } else { a.low }
+high = if a.high.is_below(b.high) { a.high } else { b.high }
+var region = Survey(Interval(low, high))  // This is refused if they share none.
+```
 
 demo/main.stet is a longer example, with named towns, hourly rates and a survey. Build it with
 `stet build demo/main.stet -o tmp/demo`.
@@ -92,6 +99,7 @@ demo/main.stet is a longer example, with named towns, hourly rates and a survey.
 | `survey.add(atlas, edges, travelers)` | Nothing. It adds a trip, which has 1 traveler unless you say |
 | `survey.pool(other)` | Nothing. It adds all the other survey's travelers, and leaves that one as it was |
 | `survey.loss_at(rate)`, `survey.closest_rates()`, `survey.rates_within(allowance)` | The same answers, for the sum of all its travelers' losses |
+| `atlas.range()`, `survey.range()` | The range that it was swept or made with |
 | `survey.traveler_count()` | How many travelers it has |
 | `atlas.tree_at(rate)` | The last edge of each node's best route |
 | `atlas.swaps()`, `atlas.breakpoints()` | Each change to the tree, and the rates of those changes |

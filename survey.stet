@@ -116,6 +116,9 @@ pub fn Survey.pool(edit self, other: Survey) fails Problem {
   @best.add_all(other.best)
 }
 
+// The range that it was made with. No trip or pooling changes that.
+pub fn Survey.range(self) -> Interval { @range }
+
 pub fn Survey.traveler_count(self) -> Int { @travelers }
 
 // What all the travelers lose at a rate.

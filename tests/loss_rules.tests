@@ -122,6 +122,7 @@ fn random_trips(groups: Groups, cost_limit: Int) -> List<Trip> {
 }
 
 fn check_survey(trips: [Trip], range: Interval, survey: Survey) {
+  expect survey.range() == range
   expect survey.traveler_count() == trips.sum(trip => trip.travelers)
   for rate in twelfths(range) { check_loss(trips, rate, survey.loss_at(rate)) }
   closest = survey.closest_rates()

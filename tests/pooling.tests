@@ -94,6 +94,18 @@ test "the first survey keeps its range" {
   expect a.add(sweep_roads(1, between(0, 3)), [3]) fails :different_range
 }
 
+test "the rates that surveys share can be found from their ranges" {
+  a = survey_a()
+  var b = survey_b(between(1, 3))
+  expect a.range() == between(0, 2) and b.range() == between(1, 3)
+
+  var region = Survey(Interval(b.range().low, a.range().high))
+  region.pool(a)
+  region.pool(b)
+  expect region.range() == between(1, 2) and summary(region) == "3 closest at 1 to 1, losing 15"
+  expect b.pool(a) fails :range_not_covered
+}
+
 test "the second survey's range may start lower" {
   var survey = Survey(between(1, 2))
   survey.pool(survey_a())
