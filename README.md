@@ -90,6 +90,7 @@ demo/main.stet is a longer example, with named towns, hourly rates and a survey.
 |-|-|
 | `sweep(node_count, edges, source, range)` | An `Atlas` of the best routes from the source |
 | `atlas.routes_to(destination)` | The winning routes in order, each with its interval. It's empty if there's no route |
+| `atlas.costs_to(destination)` | The same winners without their edges, each as a `WinningCost` with its `rates` and its `cost` |
 | `atlas.route_at(destination, rate)` | The winner at one rate, or none if there's no route |
 | `atlas.explain(edges)` | The interval of rates at which that route is as cheap as any, or none |
 | `atlas.loss_at(edges, rate)` | That route's loss, as an exact fraction |

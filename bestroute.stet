@@ -45,6 +45,9 @@ pub data Route { edges: List<Int>, cost: Cost }
 // A route, and the rates at which it wins.
 pub data Winner { rates: Interval, route: Route }
 
+// A winner without its edges.
+pub data WinningCost { rates: Interval, cost: Cost }
+
 // The best routes from one source, at every rate in a range.
 pub type Atlas { network: Network, history: History }
   claim @history.is_right(@network)
@@ -74,7 +77,7 @@ pub fn sweep(
 
 // The winning routes to a destination, from the low end of the range to the high end. Each interval
 // starts where the one before it ends, and its route takes more money and less time. The list is
-// empty if the destination can't be reached.
+// empty if the destination can't be reached. If you don't need the edges, use `costs_to`.
 pub fn Atlas.routes_to(self, destination: Int) -> List<Winner> fails Problem {
   claim succeeds == (0 <= destination < @network.node_count())
   claim if succeeds { result.is_empty() == not @network.reaches(destination) }
@@ -131,6 +134,21 @@ pub fn Atlas.routes_to(self, destination: Int) -> List<Winner> fails Problem {
   }
 
   winners
+}
+
+// The winners that `routes_to` lists, without their edges. It only holds one route at a time, so on
+// a long road it takes far less memory.
+pub fn Atlas.costs_to(self, destination: Int) -> List<WinningCost> fails Problem {
+  node = @network.checked_node(destination)
+  var costs = List<WinningCost>(), stage: Size = 0
+  while stage <= @history.last_stage() {
+    (route, last_stage) = @route_in(node, stage) else break
+    interval = Interval(@history.start_of(stage), @history.start_of(last_stage + 1))
+    costs.push(WinningCost { rates: interval, cost: route.cost })
+    stage = last_stage + 1
+  }
+
+  costs
 }
 
 // The best route to a destination at one rate, or none if it can't be reached. At a breakpoint,

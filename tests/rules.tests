@@ -1,5 +1,5 @@
 // Tests the rules in NOTES.md through the public interface, against the plain model.
-import bestroute { Atlas, Edge, Interval, Rate, Route }
+import bestroute { Atlas, Edge, Interval, Rate, Route, WinningCost }
 import ./model { SmallGraph, SmallNode }
 
 data Question { node_count: Int, edges: List<Edge>, source: Int, range: Interval }
@@ -31,6 +31,8 @@ fn Question.weigh(self, route: Route, destination: Int, rate: Rate) -> i128 {
 
 fn check_winners(question: Question, atlas: Atlas, node: Int) {
   winners = atlas.routes_to(node)
+  expect atlas.costs_to(node)
+    == winners.map(winner => WinningCost { rates: winner.rates, cost: winner.route.cost })
   expect winners.is_empty() == (question.search(question.range.low)[node] is none)
   if winners.is_empty() { return }
   expect winners[0].rates.low == question.range.low
