@@ -102,6 +102,7 @@ pub fn Atlas.routes_to(self, destination: Int) -> List<Winner> fails Problem {
   claim if succeeds { result.all(winner => @is_wide(winner.rates)) }
 
   claim if succeeds { result.all(winner => @is_in_trees(winner)) }
+  claim if succeeds { without_edges(result) == @costs_from(destination, 0) }
 
   node = @network.checked_node(destination)
   var winners = List<Winner>(), stage: Size = 0
@@ -115,6 +116,7 @@ pub fn Atlas.routes_to(self, destination: Int) -> List<Winner> fails Problem {
 
     invariant winners.all(winner => @is_wide(winner.rates))
     invariant winners.all(winner => @is_in_trees(winner))
+    invariant without_edges(winners) + @costs_from(node, stage) == @costs_from(node, 0)
     invariant every at in 1..winners.size {
       trades_money_for_time(winners[at - 1].route, winners[at].route)
     }
@@ -139,10 +141,16 @@ pub fn Atlas.routes_to(self, destination: Int) -> List<Winner> fails Problem {
 // The winners that `routes_to` lists, without their edges. It only holds one route at a time, so on
 // a long road it takes far less memory.
 pub fn Atlas.costs_to(self, destination: Int) -> List<WinningCost> fails Problem {
+  claim succeeds == (@routes_to(destination) succeeds)
+  claim if succeeds and @routes_to(destination) returns winners { result == without_edges(winners) }
+
   node = @network.checked_node(destination)
   var costs = List<WinningCost>(), stage: Size = 0
   while stage <= @history.last_stage() {
+    invariant costs + @costs_from(node, stage) == @costs_from(node, 0)
+
     (route, last_stage) = @route_in(node, stage) else break
+    proof spans_stages(self, stage, last_stage)
     interval = Interval(@history.start_of(stage), @history.start_of(last_stage + 1))
     costs.push(WinningCost { rates: interval, cost: route.cost })
     stage = last_stage + 1
@@ -390,6 +398,10 @@ spec fn covers(winners: [Winner], low: Rate, high: Rate) -> Bool {
     and winners[0].rates.low == low
     and winners[winners.size - 1].rates.high == high
     and every at in 1..winners.size { winners[at - 1].rates.high == winners[at].rates.low }
+}
+
+spec fn without_edges(winners: [Winner]) -> [WinningCost] {
+  winners.map(winner => WinningCost { rates: winner.rates, cost: winner.route.cost })
 }
 
 spec fn tie(a: Route, b: Route, rate: Rate) -> Bool {

@@ -234,6 +234,16 @@ proof fn replaced_for_speed(atlas: Atlas, route: Route, node: Int, stage: Int) {
   }
 }
 
+// What's left to list from a stage on. Both listings are proved to equal this.
+spec fn Atlas.costs_from(self, node: Int, stage: Int) -> [WinningCost] {
+  decreases @history.trees.size - stage
+
+  if not (0 <= node < @network.node_count() and 0 <= stage < @history.trees.size) { return [] }
+  (route, last) = @route_in(node, stage) else return []
+  rates = Interval(@history.start(stage), @history.start(last + 1)) catch _ { return [] }
+  [WinningCost { rates, cost: route.cost }] + @costs_from(node, last + 1)
+}
+
 proof fn spans_stages(atlas: Atlas, first: Int, last: Int) {
   spec history = atlas.history
 
