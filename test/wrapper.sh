@@ -13,7 +13,7 @@ cp -R ./*.stet src proofs "$work/package"
 cd "$work/user"
 cp "$root/package.stet" .
 stet add ../package local/bestroute
-sed 's,^import bestroute,import local/bestroute,' "$root/test/wrapper/tolls.stet" > tolls.stet
+cp "$root/test/wrapper/tolls.stet.in" tolls.stet
 
 for language in python rust go swift kotlin c js wasm; do
   stet build --lib "$language" tolls.stet -o "../$language"

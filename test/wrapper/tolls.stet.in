@@ -1,8 +1,6 @@
 // A wrapper that offers the package to other languages, and catches none of its refusals.
-
-must terminate
-
-import bestroute { Atlas, Edge, Interval, Problem, Rate, Survey }
+// test/wrapper.sh copies it into a project of its own, as tolls.stet.
+import local/bestroute { Atlas, Edge, Interval, Problem, Rate, Survey }
 
 pub data Road { start: Int, end: Int, money: Int, time: Int }
 
