@@ -128,6 +128,7 @@ demo/main.stet is a longer example, with named towns, hourly rates and a survey.
   what they did in the survey that they came from. A refused pooling leaves the survey as it was.
 - Pooling a survey twice counts its travelers twice. What you add to either survey afterward doesn't
   change the other.
+- A survey lasts only for the run that made it, since it can't be saved.
 - Bad input to a call fails with a `Problem` that says what's wrong.
 - A wrapper for another language can pass that on, as in
   `export fn f(toll: Int) -> Int fails bestroute.Problem`. Its caller gets the reason and its
@@ -152,11 +153,19 @@ A road of 50,000 stretches, each with a toll lane at a price of its own, takes a
 nodes take 12 s if 10,000 edges win in turn on the first leg, and the second has 10,000 too. A
 narrower range helps, since only the swaps inside it are made.
 
+Many fares that win in turn near the source are enough to make a sweep slow. With 300 at the
+entrance to a grid of 90,000 nodes it took 15 s, against 0.1 s with one.
+
+The memory of `routes_to` grows with the edges of all its routes together. At the far end of a road
+of 20,000 stretches, each with a toll of its own, that's 5 GB. `costs_to` only holds the winners and
+one route at a time, so there the whole run takes under 25 MB. It still follows each route, so it
+isn't much faster.
+
 Adding a trip to a survey takes about as long as listing its destination's routes. A survey keeps no
-atlas, but only 32 bytes for each breakpoint of its trips, and it merges those that repeat. A
-question takes a few binary searches. test/city_survey.stet adds 20,000 trips from 20 sources in the
-grid of 10,000 nodes, and takes under 3 s and 20 MB, including its sweeps. Asking after every trip
-adds less than a second.
+atlas, but only 32 bytes for each breakpoint of its trips, and it merges those that repeat. Its peak
+memory is two to three times that. A question takes a few binary searches. test/city_survey.stet
+adds 20,000 trips from 20 sources in the grid of 10,000 nodes, and takes under 3 s and 20 MB,
+including its sweeps. Asking after every trip adds less than a second.
 
 Pooling copies the other survey's breakpoints and merges them in. In that grid,
 test/city_pooling.stet pools 1,000 surveys of 20 trips each in 20 ms. Adding those trips takes
@@ -174,6 +183,8 @@ These hold for every graph and range.
   one before it ends. The routes on both sides of a breakpoint cost exactly the same there.
 - Each winner takes more money and less time than the one before it. Its interval is more than a
   single rate, unless the range is one.
+- `costs_to` gives exactly the intervals, money and time that `routes_to` does, in the same order.
+  It's empty, or refused, just when that is.
 - Of the cheapest routes at a rate, `route_at` gives a fastest one. At the top of a range that's
   more than a single rate, it gives a slowest one.
 - `explain` gives all the rates in the range at which no route is cheaper than yours, and no others.
@@ -219,6 +230,7 @@ These hold for every graph and range.
 **Numbers and limits**
 - `cost.at(rate)` is exactly `money + rate * time`, and `cost.add` is exact or else refused.
 - Rates and totals are in lowest terms, so `==` is true of two just when they're the same number.
+- One loss or total `is_below` another just when it's the smaller number. That's never refused.
 - No interval runs backward.
 - Every call ends, and none panics. In particular, the limit on costs keeps every sum from
   overflowing.
@@ -238,7 +250,10 @@ These are only tested:
 - That three shapes of graph don't take quadratic time. Others do, as Speed says above.
 - That the first and last winners that count toward a survey's limits are those that `routes_to`
   lists.
-- That `traveler_count` returns the number of travelers that the survey has counted.
+- That `traveler_count` returns the number of travelers that the survey has counted, and `range` its
+  range.
+- That `costs_to` lists a road of 5,000 stretches in under 50 MB. That it takes no longer than
+  `routes_to` was only measured by hand.
 - That a survey's time doesn't grow with the square of its trips, even if it's asked after each.
 - That pooling takes no longer than adding the trips did.
 - That a survey whose routes cost nothing counts no money and no time, so that any range will do.
