@@ -116,7 +116,12 @@ demo/main.stet is a longer example, with named towns, hourly rates and a survey.
   most 2^63 - 1, and so does their time.
 - A node takes up to 90 bytes even if it has no edges, so `sweep` refuses more than 10,000,000. For
   a larger graph, pass it a higher `max_nodes`.
-- An interval includes both of its ends, so neighbors share their breakpoint.
+- A rate can't be negative, since an edge could then cost less than nothing.
+- Answers keep to the range that was swept, and asking about a rate outside it is refused. If only
+  such a rate would explain a route, none does.
+- An interval includes both of its ends, so neighbors share their breakpoint. There, `route_at` and
+  `tree_at` give the faster route, which wins just above it.
+- A chosen route may have cycles, but its money and its time each have to be at most 2^63 - 1.
 - An allowance is a whole amount of money, and can't be negative. `rates_within` is also refused if
   an end of its answer has a numerator over 2^63 - 1, in lowest terms.
 - A survey's trips may come from different sources and graphs, and you may ask between trips. Its
