@@ -1,14 +1,9 @@
 // Tests the rules about losses in NOTES.md through the public interface, against the plain model.
 import bestroute { Atlas, Closest, Edge, Fraction, Interval, Rate, Survey }
+import ./helpers { Quarters, range_of }
 import ./model { SmallGraph, SmallNode }
 
-type Quarters = Int where 0 <= it <= 20
-
 data Trip { node_count: Int, edges: List<Edge>, source: Int, route: List<Int>, travelers: Int = 1 }
-
-fn range_of(a: Quarters, b: Quarters) -> Interval {
-  Interval(Rate(min(a, b), 4), Rate(max(a, b), 4))
-}
 
 fn small_trip(graph: SmallGraph, source: SmallNode, seed: u64) -> Trip {
   edges = model.edges_of(graph)

@@ -1,47 +1,8 @@
 // Worked cases for pooling one survey into another.
-import bestroute { Atlas, Edge, Interval, Rate, Survey }
-
-const top = Int.max_value()
-
-// Edges 0 and 1 break even at 1/4, and edges 2 and 3 at 1/2.
-const roads: List<Edge> = [
-  Edge { from: 0, to: 1, money: 2, time: 35 },
-  Edge { from: 0, to: 1, money: 7, time: 15 },
-  Edge { from: 1, to: 2, money: 1, time: 20 },
-  Edge { from: 1, to: 2, money: 6, time: 10 },
-]
-
-fn between(low: Int, high: Int) -> Interval { Interval(Rate(low), Rate(high)) }
-
-fn sweep_roads(source: Int, range: Interval = between(0, 2)) -> Atlas {
-  bestroute.sweep(3, roads, source, range)
-}
-
-fn survey_of(atlas: Atlas, route: [Int], travelers: Int = 1) -> Survey {
-  var survey = Survey(atlas.range())
-  survey.add(atlas, route, travelers)
-  survey
-}
-
-fn survey_a(range: Interval = between(0, 2)) -> Survey { survey_of(sweep_roads(0, range), [0]) }
-
-fn survey_b(range: Interval = between(0, 2)) -> Survey {
-  survey_of(sweep_roads(1, range), [3], travelers: 2)
-}
-
-fn summary(survey: Survey) -> Text {
-  closest = survey.closest_rates()
-  "{survey.traveler_count()} closest at {closest.rates}, losing {closest.loss}"
-}
-
-fn allowed(survey: Survey, allowance: Int) -> Text {
-  survey.rates_within(allowance).map(rates => "{rates}") else "none"
-}
-
-fn check_a_and_b(survey: Survey) {
-  expect summary(survey) == "3 closest at 1/4 to 1/2, losing 5"
-  expect "{survey.loss_at(Rate(0))}" == "10"
-  expect allowed(survey, 4) == "none" and allowed(survey, 6) == "1/5 to 11/20"
+import bestroute { Edge, Interval, Rate, Survey }
+import ./helpers {
+  between, check_a_and_b, listed, summary, survey_a, survey_b, survey_of, sweep_roads,
+  sweep_steep_toll, top,
 }
 
 test "the first survey answers for both, and the second stays as it was" {
@@ -90,7 +51,7 @@ test "the first survey keeps its range" {
   a.pool(survey_b(between(0, 3)))
   check_a_and_b(a)
   expect a.loss_at(Rate(3)) fails :rate_out_of_range
-  expect allowed(a, 100) == "0 to 2"
+  expect listed(a.rates_within(100)) == "0 to 2"
   expect a.add(sweep_roads(1, between(0, 3)), [3]) fails :different_range
 }
 
@@ -109,7 +70,8 @@ test "the rates that surveys share can be found from their ranges" {
 test "the second survey's range may start lower" {
   var survey = Survey(between(1, 2))
   survey.pool(survey_a())
-  expect summary(survey) == "1 closest at 1 to 1, losing 15" and allowed(survey, 20) == "1 to 5/4"
+  expect summary(survey) == "1 closest at 1 to 1, losing 15"
+  expect listed(survey.rates_within(20)) == "1 to 5/4"
   survey.add(sweep_roads(1, between(1, 2)), [2])
   expect summary(survey) == "2 closest at 1 to 1, losing 20"
 }
@@ -119,7 +81,8 @@ test "the first survey's range may end at one of the second's breakpoints" {
   below.pool(survey_b())
   only.pool(survey_b())
   expect summary(each(below, only)) == "2 closest at 1/2 to 1/2, losing 0"
-  expect allowed(below, 5) == "1/4 to 1/2" and allowed(only, 5) == "1/2 to 1/2"
+  expect listed(below.rates_within(5)) == "1/4 to 1/2"
+  expect listed(only.rates_within(5)) == "1/2 to 1/2"
 }
 
 test "a survey is refused if it doesn't know its losses at all the first's rates" {
@@ -147,12 +110,7 @@ test "a survey that can't lose at any rate may have any range" {
 }
 
 test "a pooled traveler counts the money that they did in their own survey" {
-  edges = [
-    Edge { from: 0, to: 1, money: 0, time: 2 },
-    Edge { from: 0, to: 1, money: 1 << 62, time: 0 },
-  ]
-
-  wide = survey_of(bestroute.sweep(2, edges, source: 0, between(0, top)), [0])
+  wide = survey_of(sweep_steep_toll(), [0])
   var narrow = Survey(between(0, 1))
   narrow.pool(wide)
   expect narrow.pool(wide) fails :survey_too_large

@@ -1,19 +1,18 @@
 // Tests the rules in NOTES.md through the public interface, against the plain model.
 import bestroute { Atlas, Edge, Interval, Rate, Route, WinningCost }
+import ./helpers { Quarters, between, every_rate, range_of }
 import ./model { SmallGraph, SmallNode }
 
 data Question { node_count: Int, edges: List<Edge>, source: Int, range: Interval }
 
-type Quarters = Int where 0 <= it <= 20
-
 fn small_question(graph: SmallGraph, source: SmallNode, a: Quarters, b: Quarters) -> Question {
-  range = Interval(Rate(min(a, b), 4), Rate(max(a, b), 4))
+  range = range_of(a, b)
   Question { node_count: model.small_node_count, edges: model.edges_of(graph), source, range }
 }
 
 fn random_question(seed: u64, cost_limit: Int) -> Question {
   edges = model.random_edges(seed, node_count: 14, edge_count: 60, limit: cost_limit)
-  Question { node_count: 14, edges, source: 0, range: Interval(Rate(0), Rate.highest()) }
+  Question { node_count: 14, edges, source: 0, range: every_rate() }
 }
 
 fn Question.sweep(self) -> Atlas { bestroute.sweep(@node_count, @edges, @source, @range) }
@@ -147,7 +146,7 @@ test "the route at any rate costs what a fresh search finds" (seed: u64, top: u1
 }
 
 test "a graph may have no edges" {
-  check_atlas(Question { node_count: 2, edges: [], source: 1, range: Interval(Rate(0), Rate(1)) })
+  check_atlas(Question { node_count: 2, edges: [], source: 1, range: between(0, 1) })
 }
 
 test "one route may have all the money there is, and another all the time" {
@@ -158,7 +157,7 @@ test "one route may have all the money there is, and another all the time" {
     Edge { from: 1, to: 0, money: 0, time: 1 },
   ]
 
-  question = Question { node_count: 2, edges, source: 0, range: Interval(Rate(0), Rate.highest()) }
+  question = Question { node_count: 2, edges, source: 0, range: every_rate() }
   check_atlas(question)
   expect question.sweep().breakpoints() == [Rate(top, top - 1)]
 }
@@ -172,8 +171,7 @@ test "a ring may have all the money and time there is" (graph: SmallGraph, sourc
     edges.push(Edge { from, to: (from + 1) % count, money, time })
   }
 
-  range = Interval(Rate(0), Rate.highest())
-  check_atlas(Question { node_count: count, edges, source, range })
+  check_atlas(Question { node_count: count, edges, source, range: every_rate() })
 }
 
 test "a tie goes to the fastest route, or at the top of a range to the slowest" (
@@ -230,5 +228,5 @@ test "a route is explained by just the rates at which it's best" (
 
 test "routes in larger graphs are explained too" (seed: u64) {
   question = random_question(seed, cost_limit: each(4, 1000))
-  check_explanations(Question { ..question, range: Interval(Rate(0), Rate(50)) }, most_edges: 3)
+  check_explanations(Question { ..question, range: between(0, 50) }, most_edges: 3)
 }

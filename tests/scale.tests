@@ -1,10 +1,9 @@
 // Shapes on which a careless sweep or survey takes quadratic time, at sizes where that would time
 // out.
 import bestroute { Atlas, Edge, Interval, Rate, Survey }
+import ./helpers { every_rate }
 
 const size = 50_000
-
-fn every_rate() -> Interval { Interval(Rate(0), Rate.highest()) }
 
 test "a long road whose every stretch has the same toll changes all at once" {
   var edges = List<Edge>()
