@@ -1,4 +1,4 @@
-// Tests the rules in NOTES.md through the public interface, against the plain model.
+// Tests the rules about routes in NOTES.md through the public interface, against the plain model.
 import bestroute { Atlas, Edge, Interval, Rate, Route, WinningCost }
 import ./helpers { Quarters, between, every_rate, range_of }
 import ./model { SmallGraph, SmallNode }
