@@ -1,21 +1,6 @@
 // Times the package on a square grid of two-way streets, given the number of nodes on a side.
-import bestroute { Edge, Interval, Rate }
-import random
-
-fn grid(side: Int) -> List<Edge> {
-  var rng = random.new(1), edges = List<Edge>()
-  for node in 0..side * side {
-    var neighbors = List<Int>()
-    if node % side + 1 < side { neighbors.push(node + 1) }
-    if node / side + 1 < side { neighbors.push(node + side) }
-    for neighbor in neighbors {
-      street = Edge { from: node, to: neighbor, money: rng.below(1000), time: rng.below(1000) }
-      edges.extend([street, Edge { ..street, from: neighbor, to: node }])
-    }
-  }
-
-  edges
-}
+import bestroute { Interval, Rate }
+import /test/city
 
 fn main() -> u8 {
   side = Env.args().first()?.to_int() else 0
@@ -24,7 +9,7 @@ fn main() -> u8 {
     return 2
   }
 
-  edges = grid(side)
+  edges = city.streets(side)
   corner = side * side - 1
   start = Clock.monotonic()
   atlas = bestroute.sweep(side * side, edges, source: 0, Interval(Rate(0), Rate.highest()))

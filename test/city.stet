@@ -1,10 +1,9 @@
-// A grid of 10,000 nodes with random costs, for the scripts.
+// A square grid of two-way streets with random costs, for the scripts and the benchmark.
 import bestroute { Edge }
 import random
 
-pub const side = 100
-
-pub fn streets() -> List<Edge> {
+// `side` is the number of nodes on a side.
+pub fn streets(side: Int) -> List<Edge> {
   var rng = random.new(1), edges = List<Edge>()
   for node in 0..side * side {
     var neighbors = List<Int>()

@@ -2,10 +2,12 @@
 // take no longer than adding the trips did.
 import bestroute { Interval, Rate, Survey }
 import random
-import ./city { side }
+import ./city
+
+const side = 100
 
 fn main() {
-  edges = city.streets()
+  edges = city.streets(side)
   range = Interval(Rate(0), Rate.highest())
   var rng = random.new(3), districts = List<Survey>(), whole = Survey(range), adding = 0s
   for _ in 0..200 {

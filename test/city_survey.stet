@@ -2,10 +2,12 @@
 // 1, but misjudge each street by up to 15%.
 import bestroute { Edge, Interval, Rate, Survey }
 import random
-import ./city { side }
+import ./city
+
+const side = 100
 
 fn main() {
-  edges = city.streets()
+  edges = city.streets(side)
   range = Interval(Rate(0), Rate.highest())
   var rng = random.new(2), survey = Survey(range), total: i128 = 0
   for _ in 0..20 {
