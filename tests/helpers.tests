@@ -27,6 +27,11 @@ pub fn sweep_roads(source: Int = 0, range: Interval = between(0, 2), extra: [Edg
   bestroute.sweep(3, roads + extra, source, range)
 }
 
+// The roads, but edge 3 takes no time, so that both legs break even at 1/4.
+pub fn sweep_two_tolls_at_once() -> Atlas {
+  bestroute.sweep(3, roads[..3] + [Edge { ..roads[3], time: 0 }], source: 0, between(0, 2))
+}
+
 // Edge 0 takes 2 in time, and edge 1 takes 2^62 in money.
 pub fn sweep_steep_toll(high: Int = top) -> Atlas {
   edges = [

@@ -1,6 +1,9 @@
 // Worked cases for the loss of one route.
 import bestroute { Atlas, Edge, Fraction, Interval, Rate }
-import ./helpers { between, listed, shown, sweep_extremes, sweep_roads, sweep_steep_toll, top }
+import ./helpers {
+  between, listed, shown, sweep_extremes, sweep_roads, sweep_steep_toll, sweep_two_tolls_at_once,
+  top,
+}
 
 // The shared roads, with two more that never win. Those are edges 4 and 5.
 fn sweep_detours(range: Interval = between(0, 2)) -> Atlas {
@@ -93,6 +96,30 @@ test "the rates within an allowance keep to the range" {
   atlas = sweep_detours(between(1, 2))
   expect listed(atlas.rates_within([4], 10)) == "1 to 11/10"
   expect listed(atlas.rates_within([4], 8)) == "none"
+}
+
+test "a route that takes one of two tolls that pay at the same rate is best only there" {
+  atlas = sweep_two_tolls_at_once()
+  route = each([0, 3], [1, 2])
+  expect listed(atlas.explain(route)) == "1/4 to 1/4"
+  expect shown(atlas.closest_rates(route)) == "1/4 to 1/4, losing 0"
+  expect listed(atlas.rates_within(route, 1)) == "1/5 to 3/10"
+}
+
+test "a range that's just a breakpoint explains the routes on both sides of it, and no other" {
+  atlas = sweep_roads(range: Interval(Rate(1, 4), Rate(1, 4)))
+  expect listed(atlas.explain(each([0, 2], [1, 2]))) == "1/4 to 1/4"
+  expect atlas.explain([1, 3]) is none
+  expect shown(atlas.closest_rates([1, 3])) == "1/4 to 1/4, losing 5/2"
+  expect listed(atlas.rates_within([1, 3], 2)) == "none"
+  expect listed(atlas.rates_within([1, 3], 3)) == "1/4 to 1/4"
+}
+
+test "a loop that only takes time loses nothing at a rate of 0" {
+  atlas = sweep_roads(extra: [Edge { from: 1, to: 1, money: 0, time: 3 }])
+  expect listed(atlas.explain([0, 4])) == "0 to 0"
+  expect shown(atlas.closest_rates([0, 4])) == "0 to 0, losing 0"
+  expect listed(atlas.rates_within([0, 4], 3)) == "0 to 8/23"
 }
 
 test "a negative allowance is refused" {

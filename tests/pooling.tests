@@ -67,6 +67,15 @@ test "the rates that surveys share can be found from their ranges" {
   expect b.pool(a) fails :range_not_covered
 }
 
+test "surveys that share just one rate can be pooled there" {
+  var region = Survey(between(2, 2))
+  region.pool(survey_a())
+  region.pool(survey_of(sweep_roads(1, between(2, 3)), [2], travelers: 2))
+  expect summary(region) == "3 closest at 2 to 2, losing 65"
+  expect listed(region.rates_within(64)) == "none"
+  expect listed(region.rates_within(65)) == "2 to 2"
+}
+
 test "the second survey's range may start lower" {
   var survey = Survey(between(1, 2))
   survey.pool(survey_a())
@@ -109,6 +118,20 @@ test "a survey that can't lose at any rate may have any range" {
   expect summary(a) == "7 closest at 1/4 to 1/2, losing 5"
 }
 
+// Five travelers took the only road there is, in a survey whose range doesn't meet survey A's.
+fn on_only_road(money: Int) -> Survey {
+  road = Edge { from: 0, to: 1, money, time: 0 }
+  survey_of(bestroute.sweep(3, [road], source: 0, between(3, 4)), [0], travelers: 5)
+}
+
+test "travelers who have no other route only need a covering range if theirs costs something" {
+  var a = survey_a()
+  expect a.pool(on_only_road(money: 1)) fails :range_not_covered
+  expect a.traveler_count() == 1
+  a.pool(on_only_road(money: 0))
+  expect summary(a) == "6 closest at 0 to 1/4, losing 0"
+}
+
 test "a pooled traveler counts the money that they did in their own survey" {
   wide = survey_of(sweep_steep_toll(), [0])
   var narrow = Survey(between(0, 1))
@@ -149,6 +172,26 @@ test "pooled surveys may have all the money and time there is" {
   most.pool(one)
   expect most.pool(one) fails :survey_too_large
   expect summary(most) == "{top / 2 + 1} closest at 0 to 2, losing 0"
+}
+
+test "a trip and a pooling meet the same limit, on money or on time" {
+  (money, time) = each((1, 0), (0, 1))
+  edges = [
+    Edge { from: 0, to: 1, money: 4 * money, time: 4 * time },
+    Edge { from: 0, to: 2, money: 3 * money, time: 3 * time },
+  ]
+
+  atlas = bestroute.sweep(3, edges, source: 0, between(0, 2))
+  var survey = Survey(between(0, 2))
+  expect survey.add(atlas, [0], travelers: 1 << 61) fails :survey_too_large
+  expect survey.add(atlas, [0], travelers: 1 << 62) fails :survey_too_large
+  survey.add(atlas, [0], travelers: (1 << 61) - 1)
+
+  one = survey_of(atlas, [1])
+  if each(true, false) { survey.add(atlas, [1]) } else { survey.pool(one) }
+  expect survey.add(atlas, [1]) fails :survey_too_large
+  expect survey.pool(one) fails :survey_too_large
+  expect survey.traveler_count() == 1 << 61
 }
 
 test "a pooling with both faults is refused for its range" {
