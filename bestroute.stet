@@ -364,7 +364,7 @@ fn Atlas.route_in(self, destination: Size, stage: Size) -> (Route, Size)? {
     proof prepend(@network, parent.edge, edges.reversed(), destination)
     prove (edges + [parent.edge]).reversed() == [parent.edge] + edges.reversed()
     edges.push(parent.edge)
-    cost = link.added_to(cost)
+    cost = added(cost, link.cost)
     last_stage = min(last_stage, parent.last_stage)
     node = link.from
   }

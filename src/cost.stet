@@ -76,9 +76,11 @@ pub fn Cost.add(self, other: Cost) -> Cost fails Problem {
   claim succeeds == @line().plus(other.line()).fits()
   claim if succeeds { result.line() == @line().plus(other.line()) }
 
-  money = @money.checked_add(other.money) else fail Problem.costs_too_large
-  time = @time.checked_add(other.time) else fail Problem.costs_too_large
-  Cost { money, time }
+  if @money.checked_add(other.money) is none or @time.checked_add(other.time) is none {
+    fail Problem.costs_too_large
+  }
+
+  added(self, other)
 }
 
 // A sum or a multiple that's known to fit. These aren't methods, so that the package's users don't

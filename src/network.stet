@@ -12,13 +12,6 @@ pub data Edge { from: Int, to: Int, money: Int, time: Int }
 // An edge that has been checked.
 pub data Link { from: Size, to: Size, cost: Cost }
 
-// The cost of a best route together with this edge. The limit on a graph's costs makes it fit.
-pub fn Link.added_to(self, cost: Cost) -> Cost {
-  proved require cost.line().plus(@cost.line()).fits()
-
-  Cost { money: cost.money + @cost.money, time: cost.time + @cost.time }
-}
-
 pub type Network {
   pub readonly source: Size,
   pub readonly links: List<Link>,

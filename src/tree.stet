@@ -1,7 +1,7 @@
 // A tree of best routes from the source, and the search that brings it up to date at a rate.
 part proofs/tree, proofs/overflow, proofs/offers, proofs/mixing
 
-import ./cost { Cost }
+import ./cost { Cost, added }
 import ./line { Line, cheap_between, larger_never_beats }
 import ./network { Link, Network, are_edges, simple_route_fits }
 import ./rate { Rate }
@@ -114,7 +114,7 @@ pub fn Tree.shortcut(self, network: Network, edge: Size) -> (Cost, Cost)? {
   }
 
   link = network.links[edge]
-  offered = link.added_to(try @costs[link.from])
+  offered = added(try @costs[link.from], link.cost)
   current = @costs[link.to] else panic("a best tree has every node that the source reaches")
   if offered.time < current.time { (offered, current) } else { none }
 }
@@ -153,7 +153,7 @@ fn Tree.improvement(self, network: Network, edge: Size, rate: Rate) -> Cost? {
   claim if result is some(found) { found.line() == @line_by(network.links[edge]) }
 
   link = network.links[edge]
-  cost = link.added_to(try @costs[link.from])
+  cost = added(try @costs[link.from], link.cost)
   if @costs[link.to] is some(current) and not cost.is_better(current, rate) { return none }
   cost
 }
