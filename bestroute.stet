@@ -2,13 +2,15 @@
 //
 // At a rate, an edge costs money + rate * time. `sweep` works out the best routes from one source
 // for a whole range of rates, and returns an Atlas to look them up in. All the answers are exact.
+//
+// trips.stet has the calls for a route's loss, and survey.stet those for many travelers.
 
 pub module
 
 must not panic
 must terminate
 
-part trips, survey, proofs/bestroute, proofs/trips
+part trips, survey, lookup, terms, proofs/bestroute, proofs/trips, proofs/survey
 
 import ./problem
 import ./src/cost { added, same_totals_are_equal, times }
@@ -38,6 +40,9 @@ pub type Fraction = cost.Fraction
 pub type Edge = network.Edge
 pub type Swap = swapping.Swap
 pub type Closest = loss.Closest
+
+// Only claims use this. It's public because they can call `Cost.line`, which returns one.
+pub type Line = line.Line
 
 // The numbers of a route's edges, from the source on, and their total cost.
 pub data Route { edges: List<Int>, cost: Cost }
@@ -267,192 +272,4 @@ pub fn Atlas.tree_at(self, rate: Rate) -> List<Int?> fails Problem {
   stage = @stage_at(rate)
   proof best_in_stage(self, stage, rate)
   List.filled_by(@network.node_count(), node => @history.parent(node, stage)?.edge)
-}
-
-fn Atlas.stage_at(self, rate: Rate) -> Size fails Problem {
-  if not @range().has(rate) { fail :rate_out_of_range }
-  @history.stage_at(rate)
-}
-
-// The lowest rate whose winner takes at most this much time, or else the end of the range.
-fn Atlas.first_rate_within(self, destination: Size, time: Int) -> Rate {
-  proved require destination < @network.node_count() and @network.reaches(destination)
-
-  claim @is_turning_point(destination, time, result)
-
-  var first: Size = 0, end = @history.last_stage() + 1
-  while first < end {
-    invariant first <= end <= @history.last_stage() + 1
-    invariant first == 0 or @has_slower_winner(destination, time, @history.start(first))
-    invariant end > @history.last_stage()
-      or @has_winner_within(destination, time, @history.start(end))
-
-    middle = (first + end) / 2
-    if @winner_in(destination, middle).cost.time <= time {
-      end = middle
-    } else {
-      first = middle + 1
-    }
-  }
-
-  @history.start_of(first)
-}
-
-// The winner in a stage, for a destination that can be reached.
-fn Atlas.winner_in(self, destination: Size, stage: Size) -> Route {
-  proved require stage <= @history.last_stage() and destination < @network.node_count()
-  proved require @network.reaches(destination)
-
-  claim @is_route(result, destination) and @is_route_in(result, destination, stage)
-  claim every rate: Rate {
-    if rate.is_between(@history.start(stage), @history.start(stage + 1)) {
-      @network.is_best(result.edges, destination, rate)
-    }
-  }
-
-  (route, _) = @route_in(destination, stage) else panic("the destination can be reached")
-  proof wins_stages(self, route, destination, stage, stage)
-  route
-}
-
-// Follows a stage's tree back from a node. Also returns the last stage that has the same route.
-fn Atlas.route_in(self, destination: Size, stage: Size) -> (Route, Size)? {
-  require stage <= @history.last_stage(), destination < @network.node_count()
-
-  claim match result {
-    some((route, last)) => @is_route(route, destination)
-      and stage <= last <= @history.last_stage()
-      and (every each in stage..=last { @is_route_in(route, destination, each) })
-      and (last == @history.last_stage()
-        or not @network.keeps_to(route.edges, @history.trees[last + 1].parents))
-    none => not @network.reaches(destination)
-  }
-
-  proof unreached(self, destination, stage)
-  var edges = List<Int>(), cost = Cost {}
-  var node = destination, last_stage = @history.last_stage()
-  while node != @network.source {
-    decreases @history.trees[stage].route(node).size
-
-    invariant node < @network.node_count() and stage <= last_stage <= @history.last_stage()
-    invariant @network.leads(node, edges.reversed(), destination)
-      and @network.is_cost(edges.reversed(), cost)
-    invariant @history.trees[stage].has(node) or not @history.trees[stage].has(destination)
-    invariant every each in stage..=last_stage {
-      @history.trees[each].line(destination) == @history.trees[each].line(node).plus(cost.line())
-    }
-
-    invariant every each in stage..=last_stage {
-      @history.trees[each].route(destination) == @history.trees[each].route(node) + edges.reversed()
-    }
-
-    invariant last_stage == @history.last_stage()
-      or not @network.keeps_to(edges, @history.trees[last_stage + 1].parents)
-
-    parent = try @history.parent(node, stage)
-    link = @network.links[parent.edge]
-    prove every each in stage..=min(last_stage, parent.last_stage) {
-      link.to == node
-        and @history.trees[each].has(link.from)
-        and @history.trees[each].line(node) == @history.trees[each].line_by(link)
-        and @history.trees[each].route(node)
-          == @history.trees[each].route(link.from) + [parent.edge]
-    } by {
-      follows_edge(@history.trees[each], @network, node, parent.edge)
-    }
-
-    proof prepend(@network, parent.edge, edges.reversed(), destination)
-    prove (edges + [parent.edge]).reversed() == [parent.edge] + edges.reversed()
-    edges.push(parent.edge)
-    cost = added(cost, link.cost)
-    last_stage = min(last_stage, parent.last_stage)
-    node = link.from
-  }
-
-  edges.reverse()
-  (Route { edges, cost }, last_stage)
-}
-
-// The terms in which the claims above are written. src/network.stet has the rest.
-
-pub type Line = line.Line
-
-// It's a route from the source to the destination, and its cost is what its edges add up to.
-spec fn Atlas.is_route(self, route: Route, destination: Int) -> Bool {
-  @network.is_route(route.edges, destination) and @network.is_cost(route.edges, route.cost)
-}
-
-// What `tree_at` returns.
-spec fn Atlas.tree(self, rate: Rate) -> [Int?] { @history.trees[@history.stage_at(rate)].parents }
-
-// It's a route, and no other is cheaper at any rate in its interval.
-spec fn Atlas.wins(self, winner: Winner, destination: Int) -> Bool {
-  @is_route(winner.route, destination) and every rate: Rate {
-    if winner.rates.has(rate) { @network.is_best(winner.route.edges, destination, rate) }
-  }
-}
-
-// The intervals run from one rate to another, and each starts where the one before it ends.
-spec fn covers(winners: [Winner], low: Rate, high: Rate) -> Bool {
-  winners.size > 0
-    and winners[0].rates.low == low
-    and winners[winners.size - 1].rates.high == high
-    and every at in 1..winners.size { winners[at - 1].rates.high == winners[at].rates.low }
-}
-
-spec fn without_edges(winners: [Winner]) -> [WinningCost] {
-  winners.map(winner => WinningCost { rates: winner.rates, cost: winner.route.cost })
-}
-
-spec fn tie(a: Route, b: Route, rate: Rate) -> Bool {
-  a.cost.line().at(rate) == b.cost.line().at(rate)
-}
-
-spec fn trades_money_for_time(before: Route, after: Route) -> Bool {
-  after.cost.money > before.cost.money and after.cost.time < before.cost.time
-}
-
-// It has more than one rate, unless the range itself doesn't.
-spec fn Atlas.is_wide(self, rates: Interval) -> Bool {
-  rates.low.is_below(rates.high) or @range().low == @range().high
-}
-
-// It's the route that `tree_at` and `route_at` give, until the next winner's interval starts.
-spec fn Atlas.is_in_trees(self, winner: Winner) -> Bool {
-  every rate: Rate {
-    if winner.rates.has(rate) and (rate != winner.rates.high or rate == @range().high) {
-      @network.keeps_to(winner.route.edges, @tree(rate))
-    }
-  }
-}
-
-// Of the routes that cost the same at this rate, it's the fastest, which wins just above. At the
-// top of a range it's the slowest, which wins just below.
-spec fn Atlas.wins_ties(self, route: Route, destination: Int, rate: Rate) -> Bool {
-  every rival: List<Int> {
-    if @network.is_route(rival, destination)
-        and @network.line(rival).at(rate) == route.cost.line().at(rate) {
-      if rate == @range().high and rate != @range().low {
-        route.cost.time >= @network.line(rival).time
-      } else {
-        route.cost.time <= @network.line(rival).time
-      }
-    }
-  }
-}
-
-// It's strictly inside the range, and at it some node has two best routes that take different
-// times.
-spec fn Atlas.is_breakpoint(self, rate: Rate) -> Bool {
-  @range().low.is_below(rate)
-    and rate.is_below(@range().high)
-    and any node in 0..@network.node_count() { @network.changes_winner(node, rate) }
-}
-
-// The answer has just those rates in the range at which the route is best.
-spec fn Atlas.explains(self, answer: Interval?, edges: [Int], destination: Int) -> Bool {
-  every rate: Rate {
-    (answer is some(interval) and interval.has(rate))
-      == (@range().has(rate) and @network.is_best(edges, destination, rate))
-  }
 }

@@ -1,0 +1,107 @@
+// How an atlas finds its answers. The breakpoints divide its range into stages, which have one tree
+// each, and a route is put together by following a stage's tree back to the source.
+part of bestroute
+
+fn Atlas.stage_at(self, rate: Rate) -> Size fails Problem {
+  if not @range().has(rate) { fail :rate_out_of_range }
+  @history.stage_at(rate)
+}
+
+// The lowest rate whose winner takes at most this much time, or else the end of the range.
+fn Atlas.first_rate_within(self, destination: Size, time: Int) -> Rate {
+  proved require destination < @network.node_count() and @network.reaches(destination)
+
+  claim @is_turning_point(destination, time, result)
+
+  var first: Size = 0, end = @history.last_stage() + 1
+  while first < end {
+    invariant first <= end <= @history.last_stage() + 1
+    invariant first == 0 or @has_slower_winner(destination, time, @history.start(first))
+    invariant end > @history.last_stage()
+      or @has_winner_within(destination, time, @history.start(end))
+
+    middle = (first + end) / 2
+    if @winner_in(destination, middle).cost.time <= time {
+      end = middle
+    } else {
+      first = middle + 1
+    }
+  }
+
+  @history.start_of(first)
+}
+
+// The winner in a stage, for a destination that can be reached.
+fn Atlas.winner_in(self, destination: Size, stage: Size) -> Route {
+  proved require stage <= @history.last_stage() and destination < @network.node_count()
+  proved require @network.reaches(destination)
+
+  claim @is_route(result, destination) and @is_route_in(result, destination, stage)
+  claim every rate: Rate {
+    if rate.is_between(@history.start(stage), @history.start(stage + 1)) {
+      @network.is_best(result.edges, destination, rate)
+    }
+  }
+
+  (route, _) = @route_in(destination, stage) else panic("the destination can be reached")
+  proof wins_stages(self, route, destination, stage, stage)
+  route
+}
+
+// Follows a stage's tree back from a node. Also returns the last stage that has the same route.
+fn Atlas.route_in(self, destination: Size, stage: Size) -> (Route, Size)? {
+  require stage <= @history.last_stage(), destination < @network.node_count()
+
+  claim match result {
+    some((route, last)) => @is_route(route, destination)
+      and stage <= last <= @history.last_stage()
+      and (every each in stage..=last { @is_route_in(route, destination, each) })
+      and (last == @history.last_stage()
+        or not @network.keeps_to(route.edges, @history.trees[last + 1].parents))
+    none => not @network.reaches(destination)
+  }
+
+  proof unreached(self, destination, stage)
+  var edges = List<Int>(), cost = Cost {}
+  var node = destination, last_stage = @history.last_stage()
+  while node != @network.source {
+    decreases @history.trees[stage].route(node).size
+
+    invariant node < @network.node_count() and stage <= last_stage <= @history.last_stage()
+    invariant @network.leads(node, edges.reversed(), destination)
+      and @network.is_cost(edges.reversed(), cost)
+    invariant @history.trees[stage].has(node) or not @history.trees[stage].has(destination)
+    invariant every each in stage..=last_stage {
+      @history.trees[each].line(destination) == @history.trees[each].line(node).plus(cost.line())
+    }
+
+    invariant every each in stage..=last_stage {
+      @history.trees[each].route(destination) == @history.trees[each].route(node) + edges.reversed()
+    }
+
+    invariant last_stage == @history.last_stage()
+      or not @network.keeps_to(edges, @history.trees[last_stage + 1].parents)
+
+    parent = try @history.parent(node, stage)
+    link = @network.links[parent.edge]
+    prove every each in stage..=min(last_stage, parent.last_stage) {
+      link.to == node
+        and @history.trees[each].has(link.from)
+        and @history.trees[each].line(node) == @history.trees[each].line_by(link)
+        and @history.trees[each].route(node)
+          == @history.trees[each].route(link.from) + [parent.edge]
+    } by {
+      follows_edge(@history.trees[each], @network, node, parent.edge)
+    }
+
+    proof prepend(@network, parent.edge, edges.reversed(), destination)
+    prove (edges + [parent.edge]).reversed() == [parent.edge] + edges.reversed()
+    edges.push(parent.edge)
+    cost = added(cost, link.cost)
+    last_stage = min(last_stage, parent.last_stage)
+    node = link.from
+  }
+
+  edges.reverse()
+  (Route { edges, cost }, last_stage)
+}
