@@ -10,12 +10,13 @@ pub module
 must not panic
 must terminate
 
-part trips, survey, lookup, terms, proofs/bestroute, proofs/trips, proofs/survey
+part trips, survey, lookup, terms
+part proofs/bestroute, proofs/lookup, proofs/trips, proofs/survey
 
 import ./problem
 import ./src/cost { added, same_totals_are_equal, times }
 import ./src/envelope { Envelope, EnvelopeSum }
-import ./src/history { History, are_at, rise_inside, stages_are_in_order, swaps_lead_to }
+import ./src/history { History, Parent, are_at, rise_inside, stages_are_in_order, swaps_lead_to }
 import ./src/line { faster_gains, speed_has_a_price, totals_add, totals_scale }
 import ./src/loss {
   Choice, has_no_exact_answer, is_closest, is_loss, is_sound, is_within, never_undercuts,

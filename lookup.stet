@@ -67,35 +67,11 @@ fn Atlas.route_in(self, destination: Size, stage: Size) -> (Route, Size)? {
   while node != @network.source {
     decreases @history.trees[stage].route(node).size
 
-    invariant node < @network.node_count() and stage <= last_stage <= @history.last_stage()
-    invariant @network.leads(node, edges.reversed(), destination)
-      and @network.is_cost(edges.reversed(), cost)
-    invariant @history.trees[stage].has(node) or not @history.trees[stage].has(destination)
-    invariant every each in stage..=last_stage {
-      @history.trees[each].line(destination) == @history.trees[each].line(node).plus(cost.line())
-    }
-
-    invariant every each in stage..=last_stage {
-      @history.trees[each].route(destination) == @history.trees[each].route(node) + edges.reversed()
-    }
-
-    invariant last_stage == @history.last_stage()
-      or not @network.keeps_to(edges, @history.trees[last_stage + 1].parents)
+    invariant @is_traced(destination, stage, last_stage, node, edges, cost.line())
 
     parent = try @history.parent(node, stage)
+    proof steps_back(self, destination, stage, last_stage, node, edges, cost.line(), parent)
     link = @network.links[parent.edge]
-    prove every each in stage..=min(last_stage, parent.last_stage) {
-      link.to == node
-        and @history.trees[each].has(link.from)
-        and @history.trees[each].line(node) == @history.trees[each].line_by(link)
-        and @history.trees[each].route(node)
-          == @history.trees[each].route(link.from) + [parent.edge]
-    } by {
-      follows_edge(@history.trees[each], @network, node, parent.edge)
-    }
-
-    proof prepend(@network, parent.edge, edges.reversed(), destination)
-    prove (edges + [parent.edge]).reversed() == [parent.edge] + edges.reversed()
     edges.push(parent.edge)
     cost = added(cost, link.cost)
     last_stage = min(last_stage, parent.last_stage)

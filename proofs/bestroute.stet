@@ -1,20 +1,5 @@
 part of bestroute
 
-// No route leads to a node that a stage's tree doesn't have.
-proof fn unreached(atlas: Atlas, node: Int, stage: Int) {
-  require 0 <= stage < atlas.history.trees.size
-
-  spec tree = atlas.history.trees[stage]
-
-  claim tree.has(node) or not atlas.network.reaches(node)
-
-  prove every edges: List<Int> {
-    if atlas.network.is_route(edges, node) { tree.has(node) }
-  } by {
-    no_route_undercuts(tree, atlas.network, atlas.history.start(stage), edges, node)
-  }
-}
-
 // A route that costs what the trees of two stages say is best from the first to the last.
 proof fn wins_stages(atlas: Atlas, route: Route, node: Int, first: Int, last: Int) {
   spec trees = atlas.history.trees
