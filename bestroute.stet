@@ -108,40 +108,11 @@ pub fn Atlas.routes_to(self, destination: Int) -> List<Winner> fails Problem {
   claim if succeeds { result.all(winner => @is_wide(winner.rates)) }
 
   claim if succeeds { result.all(winner => @is_in_trees(winner)) }
-  claim if succeeds { without_edges(result) == @costs_from(destination, 0) }
+  claim if succeeds { result == @winners_from(destination, 0) }
 
   node = @network.checked_node(destination)
-  var winners = List<Winner>(), stage: Size = 0
-  while stage <= @history.last_stage() {
-    invariant winners.all(winner => @wins(winner, destination))
-    invariant if stage == 0 {
-      winners.is_empty()
-    } else {
-      covers(winners, @range().low, @history.start(stage))
-    }
-
-    invariant winners.all(winner => @is_wide(winner.rates))
-    invariant winners.all(winner => @is_in_trees(winner))
-    invariant without_edges(winners) + @costs_from(node, stage) == @costs_from(node, 0)
-    invariant every at in 1..winners.size {
-      trades_money_for_time(winners[at - 1].route, winners[at].route)
-    }
-
-    invariant if winners.last() is some(last) and stage <= @history.last_stage() {
-      @is_replaced_in(last.route, node, stage)
-    }
-
-    (route, last_stage) = @route_in(node, stage) else break
-    proof replaced_for_speed(self, route, node, last_stage)
-    proof spans_stages(self, stage, last_stage)
-    proof wins_stages(self, route, node, stage, last_stage)
-    interval = Interval(@history.start_of(stage), @history.start_of(last_stage + 1))
-    proof stays_in_trees(self, Winner { rates: interval, route }, node, stage, last_stage)
-    winners.push(Winner { rates: interval, route })
-    stage = last_stage + 1
-  }
-
-  winners
+  proof lists_winners(self, node, 0)
+  Walk { atlas: self, destination: node }.list()
 }
 
 // The winners that `routes_to` lists, without their edges. It only holds one route at a time, so on
@@ -150,19 +121,8 @@ pub fn Atlas.costs_to(self, destination: Int) -> List<WinningCost> fails Problem
   claim succeeds == (@routes_to(destination) succeeds)
   claim if succeeds and @routes_to(destination) returns winners { result == without_edges(winners) }
 
-  node = @network.checked_node(destination)
-  var costs = List<WinningCost>(), stage: Size = 0
-  while stage <= @history.last_stage() {
-    invariant costs + @costs_from(node, stage) == @costs_from(node, 0)
-
-    (route, last_stage) = @route_in(node, stage) else break
-    proof spans_stages(self, stage, last_stage)
-    interval = Interval(@history.start_of(stage), @history.start_of(last_stage + 1))
-    costs.push(WinningCost { rates: interval, cost: route.cost })
-    stage = last_stage + 1
-  }
-
-  costs
+  walk = Walk { atlas: self, destination: @network.checked_node(destination) }
+  walk.map(winner => WinningCost { rates: winner.rates, cost: winner.route.cost })
 }
 
 // The best route to a destination at one rate, or none if it can't be reached. At a breakpoint,

@@ -2,6 +2,29 @@
 // each, and a route is put together by following a stage's tree back to the source.
 part of bestroute
 
+// Goes through a destination's winners, from the low end of the range to the high end. It holds
+// none of their routes, so a caller that drops the edges only ever has one route in memory.
+type Walk { atlas: read Atlas, destination: Size, stage: Size = 0 }
+  claim @destination < @atlas.network.node_count()
+
+Walk is Iterator {
+  // As a call, this made listing short routes about a tenth slower.
+  inline fn next(edit self) -> Winner? {
+    claim match result {
+      some(winner) => (old self).remaining() == [winner] + @remaining()
+      none => (old self).remaining().is_empty()
+    }
+
+    if @stage > @atlas.history.last_stage() { return none }
+    (route, last_stage) = try @atlas.route_in(@destination, @stage)
+    interval = @atlas.history.rates_of(@stage, last_stage)
+    @stage = last_stage + 1
+    Winner { rates: interval, route }
+  }
+}
+
+spec fn Walk.remaining(self) -> [Winner] { @atlas.winners_from(@destination, @stage) }
+
 fn Atlas.stage_at(self, rate: Rate) -> Size fails Problem {
   if not @range().has(rate) { fail :rate_out_of_range }
   @history.stage_at(rate)

@@ -24,6 +24,15 @@ spec fn covers(winners: [Winner], low: Rate, high: Rate) -> Bool {
     and every at in 1..winners.size { winners[at - 1].rates.high == winners[at].rates.low }
 }
 
+// The winners that a Walk has still to give, once it has got to a stage.
+spec fn Atlas.winners_from(self, node: Int, stage: Int) -> [Winner] {
+  decreases @history.trees.size - stage
+
+  if not (0 <= node < @network.node_count() and 0 <= stage < @history.trees.size) { return [] }
+  (route, last) = @route_in(node, stage) else return []
+  [Winner { rates: @history.rates_of(stage, last), route }] + @winners_from(node, last + 1)
+}
+
 spec fn without_edges(winners: [Winner]) -> [WinningCost] {
   winners.map(winner => WinningCost { rates: winner.rates, cost: winner.route.cost })
 }

@@ -79,52 +79,25 @@ fn Atlas.trip(self, chosen: [Int]) -> Trip fails Problem {
   trip
 }
 
-// The costs of the winners that `routes_to` lists for the trip's destination. It doesn't call that,
-// since on a long road all their edges would take much more memory than the atlas.
+// The costs of the winners that `routes_to` lists for the trip's destination.
 fn Trip.winners(self) -> Envelope {
-  spec history = @atlas.history
+  spec listing = @atlas.winners_from(@destination, 0)
 
   claim every rate: Rate {
-    if history.range.has(rate) { result.line(rate) == Choice.best(self, rate) }
+    if @atlas.range().has(rate) { result.line(rate) == Choice.best(self, rate) }
   }
 
-  claim result.most.line() == @most_until(history.last_stage())
+  claim result.most.line() == @most_until(@atlas.history.last_stage())
 
-  var winners = Envelope(), stage: Size = 0
-  while stage <= @atlas.history.last_stage() {
-    invariant stage <= history.last_stage() + 1
-    invariant if winners.last_rate() is some(last) and stage <= history.last_stage() {
-      last.is_below(history.start(stage))
-    }
+  proof lists_winners(@atlas, @destination, 0)
+  var winners = Envelope()
+  for at, winner in (Walk { atlas: @atlas, destination: @destination }) {
+    invariant at <= listing.size and _rest.remaining() == listing[at..]
+    invariant @has_winners(winners, at)
 
-    invariant every rate: Rate {
-      if history.range.has(rate) and history.stage_at(rate) < stage {
-        winners.line(rate) == @line_in(history.stage_at(rate))
-      }
-    }
-
-    invariant if stage == 0 {
-      winners.most == Cost {}
-    } else {
-      winners.most.line() == @most_until(stage - 1)
-    }
-
-    invariant if 0 < stage <= history.last_stage() {
-      @line_in(stage).money > winners.most.money and @line_in(stage).time < winners.most.time
-    }
-
-    (route, last_stage) = @atlas.route_in(@destination, stage) else panic("the trip got there")
-    proof replaced_for_speed(@atlas, route, @destination, last_stage)
-    prove every rate: Rate {
-      if history.range.has(rate) {
-        history.start(stage).is_at_most(rate) == (stage <= history.stage_at(rate))
-      }
-    } by {
-      stages_are_in_order(history, rate, stage)
-    }
-
-    winners.push(@atlas.history.start_of(stage), route.cost)
-    stage = last_stage + 1
+    spec before = winners
+    winners.push(winner.rates.low, winner.route.cost)
+    proof gains_winner(self, before, winners, at)
   }
 
   winners

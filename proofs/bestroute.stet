@@ -1,31 +1,5 @@
 part of bestroute
 
-// A route that costs what the trees of two stages say is best from the first to the last.
-proof fn wins_stages(atlas: Atlas, route: Route, node: Int, first: Int, last: Int) {
-  spec trees = atlas.history.trees
-  spec low = atlas.history.start(first)
-  spec high = atlas.history.start(last + 1)
-
-  require 0 <= first <= last < trees.size, atlas.is_route(route, node)
-  require trees[first].line(node) == route.cost.line(), trees[last].line(node) == route.cost.line()
-
-  claim every rate: Rate {
-    if rate.is_between(low, high) { atlas.network.is_best(route.edges, node, rate) }
-  }
-
-  prove every rival: List<Int> {
-    if atlas.network.is_route(rival, node) {
-      route.cost.line().at(low) <= atlas.network.line(rival).at(low)
-        and route.cost.line().at(high) <= atlas.network.line(rival).at(high)
-    }
-  } by {
-    no_route_undercuts(trees[first], atlas.network, low, rival, node)
-    no_route_undercuts(trees[last], atlas.network, high, rival, node)
-  }
-
-  best_between(atlas.network, route.edges, node, low, high)
-}
-
 spec fn Atlas.has_slower_winner(self, node: Int, time: Int, rate: Rate) -> Bool {
   any edges: List<Int> {
     @network.is_route(edges, node)
@@ -182,96 +156,6 @@ proof fn best_in_stage(atlas: Atlas, stage: Int, rate: Rate) {
     history.start(stage + 1),
   )
   has_best_parents(history.trees[stage], atlas.network, rate)
-}
-
-// It's the route that a stage's tree has for the node.
-spec fn Atlas.is_route_in(self, route: Route, node: Int, stage: Int) -> Bool {
-  @history.trees.get(stage) is some(tree)
-    and tree.route(node) == route.edges
-    and tree.line(node) == route.cost.line()
-}
-
-// In this stage, the node's route takes more money and less time than this one.
-spec fn Atlas.is_replaced_in(self, route: Route, node: Int, stage: Int) -> Bool {
-  @history.trees.get(stage) is some(tree)
-    and tree.line(node).money > route.cost.money
-    and tree.line(node).time < route.cost.time
-}
-
-// A route only leaves the tree for a faster one.
-proof fn replaced_for_speed(atlas: Atlas, route: Route, node: Int, stage: Int) {
-  spec trees = atlas.history.trees
-
-  require atlas.is_route(route, node), atlas.is_route_in(route, node, stage)
-
-  claim if trees.get(stage + 1) is some(next)
-      and not atlas.network.keeps_to(route.edges, next.parents) {
-    atlas.is_replaced_in(route, node, stage + 1)
-  }
-
-  if trees.get(stage + 1) is some(next) and not atlas.network.keeps_to(route.edges, next.parents) {
-    rate = atlas.history.breakpoints[stage]
-    no_route_undercuts(next, atlas.network, rate, route.edges, node)
-    route_is_real(next, atlas.network, node)
-    prove next.speeds_up(trees[stage], rate)
-    prove next.is_faster_at(node, trees[stage])
-    speed_has_a_price(next.line(node), trees[stage].line(node), rate)
-  }
-}
-
-// What's left to list from a stage on. Both listings are proved to equal this.
-spec fn Atlas.costs_from(self, node: Int, stage: Int) -> [WinningCost] {
-  decreases @history.trees.size - stage
-
-  if not (0 <= node < @network.node_count() and 0 <= stage < @history.trees.size) { return [] }
-  (route, last) = @route_in(node, stage) else return []
-  rates = Interval(@history.start(stage), @history.start(last + 1)) catch _ { return [] }
-  [WinningCost { rates, cost: route.cost }] + @costs_from(node, last + 1)
-}
-
-proof fn spans_stages(atlas: Atlas, first: Int, last: Int) {
-  spec history = atlas.history
-
-  require 0 <= first <= last < history.trees.size
-
-  claim history.start(first).is_at_most(history.start(last + 1))
-  claim history.start(first).is_below(history.start(last + 1))
-    or history.range.low == history.range.high
-
-  same_rates_are_equal(history.range.low, history.range.high)
-}
-
-proof fn is_in_tree(atlas: Atlas, route: Route, node: Int, stage: Int) {
-  require atlas.is_route(route, node), atlas.is_route_in(route, node, stage)
-
-  spec tree = atlas.history.trees[stage]
-
-  claim atlas.network.keeps_to(route.edges, tree.parents)
-
-  no_route_undercuts(tree, atlas.network, atlas.history.start(stage), route.edges, node)
-  route_is_real(tree, atlas.network, node)
-}
-
-proof fn stays_in_trees(atlas: Atlas, winner: Winner, node: Int, first: Int, last: Int) {
-  spec history = atlas.history
-
-  require 0 <= first <= last < history.trees.size, atlas.is_route(winner.route, node)
-  require winner.rates.low == history.start(first), winner.rates.high == history.start(last + 1)
-  require every stage in first..=last { atlas.is_route_in(winner.route, node, stage) }
-
-  claim atlas.is_in_trees(winner)
-
-  prove every rate: Rate {
-    if winner.rates.has(rate) and (rate != winner.rates.high or rate == history.range.high) {
-      atlas.network.keeps_to(winner.route.edges, atlas.tree(rate))
-    }
-  } by {
-    order_is_transitive(history.range.low, winner.rates.low, rate)
-    same_rates_are_equal(rate, winner.rates.high)
-    stages_are_in_order(history, rate, first)
-    if last + 1 < history.trees.size { stages_are_in_order(history, rate, last + 1) }
-    is_in_tree(atlas, winner.route, node, history.stage_at(rate))
-  }
 }
 
 // A route that tied with a stage's winner, and shouldn't lose to it, would be better at one end of

@@ -76,6 +76,32 @@ proof fn loss_is_real(trip: Trip, chosen: [Int]) {
   }
 }
 
+// The envelope has the first so many winners, and so has the best cost as far as they go.
+spec fn Trip.has_winners(self, envelope: Envelope, count: Int) -> Bool {
+  listing = @atlas.winners_from(@destination, 0)
+  last = listing.get(count - 1)
+    else return envelope.last_rate() is none and envelope.most == Cost {}
+  envelope.last_rate() == last.rates.low
+    and envelope.most == Cost { money: last.route.cost.money, time: listing[0].route.cost.time }
+    and every rate: Rate {
+      if @atlas.range().has(rate) and (rate.is_below(last.rates.high) or count == listing.size) {
+        envelope.line(rate) == Choice.best(self, rate)
+      }
+    }
+}
+
+proof fn gains_winner(trip: Trip, before: Envelope, after: Envelope, at: Int) {
+  spec listing = trip.atlas.winners_from(trip.destination, 0)
+
+  require 0 <= at < listing.size, trip.has_winners(before, at)
+  require after.extends(before, listing[at].rates.low, listing[at].route.cost)
+
+  claim trip.has_winners(after, at + 1)
+
+  lists_winners(trip.atlas, trip.destination, 0)
+  prove trip.atlas.is_cost_in_trees(listing[at], trip.destination)
+}
+
 // A route is best just where its loss is 0.
 proof fn explanation_is_within(trip: Trip, chosen: List<Int>, rates: Interval?) {
   spec network = trip.atlas.network

@@ -27,10 +27,7 @@ pub fn Envelope.new() -> Envelope {
 pub fn Envelope.push(edit self, from: Rate, cost: Cost) {
   proved require if @last_rate() is some(last) { last.is_below(from) }
 
-  claim @last_rate() == from
-  claim every rate: Rate {
-    @line(rate) == if from.is_at_most(rate) { cost.line() } else { (old self).line(rate) }
-  }
+  claim @extends(old self, from, cost)
 
   @steps.push(Step { from, cost })
   @most = Cost { money: max(@most.money, cost.money), time: max(@most.time, cost.time) }
@@ -182,6 +179,16 @@ pub fn EnvelopeSum.at(self, rate: Rate) -> Cost {
 pub spec fn Envelope.line(self, rate: Rate) -> Line { line_of(@steps, rate) }
 
 pub spec fn Envelope.last_rate(self) -> Rate? { @steps.last()?.from }
+
+// It has this cost from a rate on, and is as it was below that.
+pub spec fn Envelope.extends(self, before: Envelope, from: Rate, cost: Cost) -> Bool {
+  @last_rate() == from
+    and @most.money == max(before.most.money, cost.money)
+    and @most.time == max(before.most.time, cost.time)
+    and every rate: Rate {
+      @line(rate) == if from.is_at_most(rate) { cost.line() } else { before.line(rate) }
+    }
+}
 
 pub spec fn EnvelopeSum.line(self, rate: Rate) -> Line { total_of(@parts, rate) }
 

@@ -132,6 +132,15 @@ pub fn History.start_of(self, stage: Size) -> Rate {
   if stage == 0 { @range.low } else { @breakpoints.get(stage - 1) else @range.high }
 }
 
+// The rates from the start of one stage to the end of another.
+pub fn History.rates_of(self, first: Size, last: Size) -> Interval {
+  proved require first <= last <= @last_stage()
+
+  claim result.low == @start(first) and result.high == @start(last + 1)
+
+  Interval(@start_of(first), @start_of(last + 1)) catch _ { panic("the stages are in order") }
+}
+
 // Returns none for the source, and for a node that isn't reached.
 pub fn History.parent(self, node: Size, stage: Size) -> Parent? {
   require stage <= @last_stage()
