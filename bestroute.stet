@@ -19,8 +19,8 @@ import ./src/envelope { Envelope, EnvelopeSum }
 import ./src/history { History, Parent, are_at, rise_inside, stages_are_in_order, swaps_lead_to }
 import ./src/line { faster_gains, speed_has_a_price, totals_add, totals_scale }
 import ./src/loss {
-  Choice, has_no_exact_answer, is_closest, is_loss, is_sound, is_within, never_undercuts,
-  scaled_loss,
+  Choice, has_no_exact_answer, is_closest, is_loss, is_sound, is_turning_point, is_within,
+  lossless_between, never_undercuts, scaled_loss,
 }
 import ./src/network { Network, best_between, is_valid_graph, prepend }
 import ./src/rate as rates { order_is_transitive, same_rates_are_equal }
@@ -154,24 +154,22 @@ pub fn Atlas.route_at(self, destination: Int, rate: Rate) -> Route? fails Proble
 // there are no such rates. The route is the numbers of its edges, from the source on. It needn't be
 // one that `routes_to` lists, since a tie explains it too.
 pub fn Atlas.explain(self, chosen: [Int]) -> Interval? fails Problem {
-  claim succeeds
-    == (@network.has_small_cost(chosen)
-      and any node in 0..@network.node_count() { @network.is_route(chosen, node) })
+  claim succeeds == @network.accepts(chosen)
   claim if succeeds {
     every node in 0..@network.node_count() {
       if @network.is_route(chosen, node) { @explains(result, chosen, node) }
     }
   }
 
-  (destination, cost) = @network.follow(chosen)
+  trip = @trip(chosen)
 
   // Winners get faster as the rate rises. The chosen route gains on those that are slower, and
   // falls behind those that are faster. So it's closest between the two, and wins there or nowhere.
-  low = @first_rate_within(destination, cost.time)
-  high = @first_rate_within(destination, cost.time - 1)
-  proof closest_between(self, chosen, destination, low, high)
-  if @winner_in(destination, @history.stage_at(low)).cost.is_cheaper(cost, low) { return none }
-  prove @network.is_best(chosen, destination, low)
+  low = trip.turning_point_by_stages(trip.cost.time)
+  high = trip.turning_point_by_stages(trip.cost.time - 1)
+  proof lossless_between(trip, low, high)
+  proof best_is_lossless(trip, chosen)
+  if trip.best_at(low).is_cheaper(trip.cost, low) { return none }
   Interval(low, high)
 }
 

@@ -30,30 +30,6 @@ fn Atlas.stage_at(self, rate: Rate) -> Size fails Problem {
   @history.stage_at(rate)
 }
 
-// The lowest rate whose winner takes at most this much time, or else the end of the range.
-fn Atlas.first_rate_within(self, destination: Size, time: Int) -> Rate {
-  proved require destination < @network.node_count() and @network.reaches(destination)
-
-  claim @is_turning_point(destination, time, result)
-
-  var first: Size = 0, end = @history.last_stage() + 1
-  while first < end {
-    invariant first <= end <= @history.last_stage() + 1
-    invariant first == 0 or @has_slower_winner(destination, time, @history.start(first))
-    invariant end > @history.last_stage()
-      or @has_winner_within(destination, time, @history.start(end))
-
-    middle = (first + end) / 2
-    if @winner_in(destination, middle).cost.time <= time {
-      end = middle
-    } else {
-      first = middle + 1
-    }
-  }
-
-  @history.start_of(first)
-}
-
 // The winner in a stage, for a destination that can be reached.
 fn Atlas.winner_in(self, destination: Size, stage: Size) -> Route {
   proved require stage <= @history.last_stage() and destination < @network.node_count()

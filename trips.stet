@@ -37,7 +37,8 @@ pub proof fn no_allowance_explains(atlas: Atlas, chosen: List<Int>) {
   claim if atlas.explain(chosen) returns rates { atlas.rates_within(chosen, 0) == rates }
 
   if atlas.explain(chosen) returns rates and atlas.trip(chosen) returns trip {
-    explanation_is_within(trip, chosen, rates)
+    best_is_lossless(trip, chosen)
+    prove is_within(trip, 0, rates)
     prove atlas.rates_within(chosen, 0) succeeds
     if atlas.rates_within(chosen, 0) returns within { one_answer(trip, 0, rates, within) }
   }
@@ -60,10 +61,7 @@ Trip is Choice {
 }
 
 fn Atlas.trip(self, chosen: [Int]) -> Trip fails Problem {
-  // It accepts just the routes that `explain` does.
-  claim succeeds
-    == (@network.has_small_cost(chosen)
-      and any node in 0..@network.node_count() { @network.is_route(chosen, node) })
+  claim succeeds == @network.accepts(chosen)
   claim if succeeds { identical(result.atlas, self) and is_sound(result) }
   claim if succeeds {
     @network.is_route(chosen, result.destination) and @network.is_cost(chosen, result.cost)
@@ -77,6 +75,34 @@ fn Atlas.trip(self, chosen: [Int]) -> Trip fails Problem {
   proof trip_is_sound(trip, chosen)
   proof loss_is_real(trip, chosen)
   trip
+}
+
+// The lowest rate whose winner takes at most this much time, or else the end of the range.
+//
+// `turning_point` in src/loss.stet finds such a rate too, but from costs alone, since a survey has
+// no stages. Each of its steps has to work out a rate and then look up that rate's stage. This one
+// just halves the stages, which makes `explain` about three times as fast when 50,000 parallel
+// edges win in turn. `closest_rates` doesn't use it, as it takes more steps in a city, where few of
+// the stages change any one route.
+fn Trip.turning_point_by_stages(self, time: Int) -> Rate {
+  claim is_turning_point(self, time, result)
+
+  var first: Size = 0, end = @atlas.history.last_stage() + 1
+  while first < end {
+    invariant first <= end <= @atlas.history.last_stage() + 1
+    invariant first == 0 or @line_in(first - 1).time > time
+    invariant end > @atlas.history.last_stage() or @line_in(end).time <= time
+
+    middle = (first + end) / 2
+    if @atlas.winner_in(@destination, middle).cost.time <= time {
+      end = middle
+    } else {
+      first = middle + 1
+    }
+  }
+
+  proof turns_at_stage(self, time, first)
+  @atlas.history.start_of(first)
 }
 
 // The costs of the winners that `routes_to` lists for the trip's destination.

@@ -1,145 +1,5 @@
 part of bestroute
 
-spec fn Atlas.has_slower_winner(self, node: Int, time: Int, rate: Rate) -> Bool {
-  any edges: List<Int> {
-    @network.is_route(edges, node)
-      and @network.is_best(edges, node, rate)
-      and @network.line(edges).time > time
-  }
-}
-
-spec fn Atlas.has_winner_within(self, node: Int, time: Int, rate: Rate) -> Bool {
-  any edges: List<Int> {
-    @network.is_route(edges, node)
-      and @network.is_best(edges, node, rate)
-      and @network.line(edges).time <= time
-  }
-}
-
-// At this rate, the winner stops taking more than this much time.
-spec fn Atlas.is_turning_point(self, node: Int, time: Int, rate: Rate) -> Bool {
-  @range().has(rate)
-    and (rate == @range().low or @has_slower_winner(node, time, rate))
-    and (rate == @range().high or @has_winner_within(node, time, rate))
-}
-
-// If a route is best at any rate in the range, it's best between its turning points, and only
-// there.
-proof fn closest_between(atlas: Atlas, chosen: List<Int>, node: Int, low: Rate, high: Rate) {
-  spec network = atlas.network
-  spec time = network.line(chosen).time
-
-  require network.is_route(chosen, node)
-  require atlas.is_turning_point(node, time, low), atlas.is_turning_point(node, time - 1, high)
-
-  claim every rate: Rate {
-    if atlas.range().has(rate) and network.is_best(chosen, node, rate) {
-      rate.is_between(low, high)
-        and network.is_best(chosen, node, low)
-        and network.is_best(chosen, node, high)
-    }
-  } by {
-    best_only_between(atlas, chosen, node, low, rate, high)
-    best_at_turning_points(atlas, chosen, node, low, rate, high)
-  }
-
-  claim if network.is_best(chosen, node, low) {
-    every rate: Rate {
-      if rate.is_between(low, high) {
-        atlas.range().has(rate) and network.is_best(chosen, node, rate)
-      }
-    }
-  } by {
-    best_only_between(atlas, chosen, node, low, low, high)
-    best_at_turning_points(atlas, chosen, node, low, low, high)
-    best_between(network, chosen, node, low, high)
-  }
-}
-
-// Below the first turning point a slower winner is cheaper, and above the second a faster one is.
-proof fn best_only_between(
-  atlas: Atlas,
-  chosen: List<Int>,
-  node: Int,
-  low: Rate,
-  rate: Rate,
-  high: Rate,
-) {
-  spec network = atlas.network
-  spec own = network.line(chosen)
-
-  require network.is_route(chosen, node),
-    network.is_best(chosen, node, rate),
-    atlas.range().has(rate)
-  require atlas.is_turning_point(node, own.time, low),
-    atlas.is_turning_point(node, own.time - 1, high)
-
-  claim rate.is_between(low, high)
-
-  prove every winner: List<Int> {
-    if network.is_route(winner, node)
-        and network.is_best(winner, node, low)
-        and network.line(winner).time > own.time {
-      low.is_at_most(rate)
-    }
-  } by {
-    if rate.is_at_most(low) { faster_gains(own, network.line(winner), rate, low) }
-  }
-
-  prove every winner: List<Int> {
-    if network.is_route(winner, node)
-        and network.is_best(winner, node, high)
-        and network.line(winner).time < own.time {
-      rate.is_at_most(high)
-    }
-  } by {
-    if high.is_at_most(rate) { faster_gains(network.line(winner), own, high, rate) }
-  }
-}
-
-proof fn best_at_turning_points(
-  atlas: Atlas,
-  chosen: List<Int>,
-  node: Int,
-  low: Rate,
-  rate: Rate,
-  high: Rate,
-) {
-  spec network = atlas.network
-  spec own = network.line(chosen)
-
-  require network.is_route(chosen, node),
-    network.is_best(chosen, node, rate),
-    atlas.range().has(rate)
-  require atlas.is_turning_point(node, own.time, low),
-    atlas.is_turning_point(node, own.time - 1, high)
-  require rate.is_between(low, high)
-
-  claim network.is_best(chosen, node, low) and network.is_best(chosen, node, high)
-
-  best_between(network, chosen, node, rate, rate)
-
-  prove every winner: List<Int> {
-    if network.is_route(winner, node)
-        and network.is_best(winner, node, low)
-        and network.line(winner).time <= own.time {
-      network.is_best(chosen, node, low)
-    }
-  } by {
-    faster_gains(network.line(winner), own, low, rate)
-  }
-
-  prove every winner: List<Int> {
-    if network.is_route(winner, node)
-        and network.is_best(winner, node, high)
-        and network.line(winner).time >= own.time {
-      network.is_best(chosen, node, high)
-    }
-  } by {
-    faster_gains(own, network.line(winner), rate, high)
-  }
-}
-
 proof fn best_in_stage(atlas: Atlas, stage: Int, rate: Rate) {
   spec history = atlas.history
 

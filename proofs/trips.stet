@@ -102,16 +102,44 @@ proof fn gains_winner(trip: Trip, before: Envelope, after: Envelope, at: Int) {
   prove trip.atlas.is_cost_in_trees(listing[at], trip.destination)
 }
 
+// A stage's winner is best at both ends of that stage.
+proof fn stage_is_best(trip: Trip, stage: Int, rate: Rate) {
+  spec history = trip.atlas.history
+
+  require 0 <= stage < history.trees.size
+  require rate == history.start(stage) or rate == history.start(stage + 1)
+
+  claim any cost: Cost {
+    loss.is_best(trip, cost.line(), rate) and cost.time == trip.line_in(stage).time
+  }
+
+  winner = trip.atlas.winner_in(trip.destination, stage)
+  best_is_real(trip, rate)
+  route_never_undercuts(trip, winner.edges)
+  prove loss.is_best(trip, winner.cost.line(), rate)
+}
+
+proof fn turns_at_stage(trip: Trip, time: Int, stage: Int) {
+  spec history = trip.atlas.history
+  spec rate = history.start(stage)
+
+  require 0 <= stage <= history.trees.size
+  require stage == 0 or trip.line_in(stage - 1).time > time
+  require stage == history.trees.size or trip.line_in(stage).time <= time
+
+  claim is_turning_point(trip, time, rate)
+
+  if stage > 0 { stage_is_best(trip, stage - 1, rate) }
+  if stage < history.trees.size { stage_is_best(trip, stage, rate) }
+}
+
 // A route is best just where its loss is 0.
-proof fn explanation_is_within(trip: Trip, chosen: List<Int>, rates: Interval?) {
+proof fn best_is_lossless(trip: Trip, chosen: [Int]) {
   spec network = trip.atlas.network
 
   require network.is_route(chosen, trip.destination), network.is_cost(chosen, trip.cost)
-  require trip.atlas.explains(rates, chosen, trip.destination)
 
-  claim is_within(trip, 0, rates)
-
-  prove every rate: Rate {
+  claim every rate: Rate {
     if trip.atlas.range().has(rate) {
       scaled_loss(trip, rate) >= 0
         and (scaled_loss(trip, rate) == 0) == network.is_best(chosen, trip.destination, rate)

@@ -43,8 +43,8 @@ pub fn closest_rates<C: Choice>(choice: C) -> Closest {
 
   claim is_closest(choice, result)
 
-  low = first_within(choice, choice.chosen().time)
-  high = first_within(choice, choice.chosen().time - 1)
+  low = turning_point(choice, choice.chosen().time)
+  high = turning_point(choice, choice.chosen().time - 1)
   least = low.loss(choice.chosen())
   proof least_between(choice, low.rate, high.rate, least.numerator, least.denominator)
   Closest { rates: low.rates_up_to(high), loss: least }
@@ -57,7 +57,7 @@ pub fn rates_within<C: Choice>(choice: C, allowance: Int) -> Interval? fails Pro
   claim if fails { allowance < 0 or has_no_exact_answer(choice, allowance) }
 
   if allowance < 0 { fail Problem.negative_allowance(allowance) }
-  least = first_within(choice, choice.chosen().time)
+  least = turning_point(choice, choice.chosen().time)
   if not least.is_allowed(choice.chosen(), allowance) {
     proof none_is_allowed(choice, least.rate, allowance)
     return none
@@ -123,7 +123,9 @@ fn rate_of_loss(chosen: Cost, best: Cost, loss: Amount) -> Rate fails Problem {
 }
 
 // The lowest rate whose best routes take at most this much time, or else the end of the range.
-fn first_within<C: Choice>(choice: C, time: Int) -> Sample {
+// It needs no stages, so it works for a survey too. trips.stet says why `explain` has another
+// search.
+fn turning_point<C: Choice>(choice: C, time: Int) -> Sample {
   proved require is_sound(choice)
 
   claim is_sample(choice, result) and is_turning_point(choice, time, result.rate)
@@ -278,4 +280,20 @@ pub spec fn never_undercuts<C: Choice>(choice: C, line: Line) -> Bool {
   every rate: Rate {
     if choice.range().has(rate) { choice.best(rate).at(rate) <= line.at(rate) }
   }
+}
+
+// The line is as cheap as the best at this rate, and is never cheaper.
+pub spec fn is_best<C: Choice>(choice: C, line: Line, rate: Rate) -> Bool {
+  choice.range().has(rate)
+    and line.at(rate) == choice.best(rate).at(rate)
+    and never_undercuts(choice, line)
+}
+
+// At this rate, the best routes stop taking more than this much time.
+pub spec fn is_turning_point<C: Choice>(choice: C, time: Int, rate: Rate) -> Bool {
+  choice.range().has(rate)
+    and (rate == choice.range().low
+      or any cost: Cost { is_best(choice, cost.line(), rate) and cost.time > time })
+    and (rate == choice.range().high
+      or any cost: Cost { is_best(choice, cost.line(), rate) and cost.time <= time })
 }

@@ -148,7 +148,12 @@ pub spec fn Network.line(self, edges: [Int]) -> Line {
 
 pub spec fn Network.is_cost(self, edges: [Int], cost: Cost) -> Bool { @line(edges) == cost.line() }
 
-pub spec fn Network.has_small_cost(self, edges: [Int]) -> Bool { @line(edges).fits() }
+spec fn Network.has_small_cost(self, edges: [Int]) -> Bool { @line(edges).fits() }
+
+// The routes that a user may ask about: any that start at the source, if their cost fits.
+pub spec fn Network.accepts(self, edges: [Int]) -> Bool {
+  @has_small_cost(edges) and any node in 0..@node_count() { @is_route(edges, node) }
+}
 
 // Whether no route to a node costs less at a rate than these edges do.
 pub spec fn Network.is_best(self, edges: [Int], to: Int, rate: Rate) -> Bool {

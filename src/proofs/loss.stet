@@ -1,12 +1,5 @@
 part of loss
 
-// The line is as cheap as the best at this rate, and is never cheaper.
-spec fn is_best<C: Choice>(choice: C, line: Line, rate: Rate) -> Bool {
-  choice.range().has(rate)
-    and line.at(rate) == choice.best(rate).at(rate)
-    and never_undercuts(choice, line)
-}
-
 spec fn is_sample<C: Choice>(choice: C, each: Sample) -> Bool {
   is_best(choice, each.best.line(), each.rate)
 }
@@ -130,15 +123,6 @@ proof fn convex<C: Choice>(choice: C, low: Rate, rate: Rate, high: Rate, top: In
   }
 }
 
-// At this rate, the best routes stop taking more than this much time.
-spec fn is_turning_point<C: Choice>(choice: C, time: Int, rate: Rate) -> Bool {
-  choice.range().has(rate)
-    and (rate == choice.range().low
-      or any cost: Cost { is_best(choice, cost.line(), rate) and cost.time > time })
-    and (rate == choice.range().high
-      or any cost: Cost { is_best(choice, cost.line(), rate) and cost.time <= time })
-}
-
 // The loss is least at the turning points for the chosen time and for just less. It's more below
 // the first, and above the second.
 proof fn least_at_turn<C: Choice>(
@@ -205,6 +189,22 @@ proof fn least_between<C: Choice>(choice: C, low: Rate, high: Rate, top: Int, bo
 
   least_at_turn(choice, time, low, high, top, bottom)
   least_at_turn(choice, time - 1, high, low, top, bottom)
+}
+
+// If the loss is 0 anywhere, it's 0 between the two turning points, and only there.
+pub proof fn lossless_between<C: Choice>(choice: C, low: Rate, high: Rate) {
+  spec time = choice.chosen().time
+
+  require is_sound(choice)
+  require is_turning_point(choice, time, low), is_turning_point(choice, time - 1, high)
+
+  claim low.is_at_most(high)
+  claim every rate: Rate {
+    (choice.range().has(rate) and scaled_loss(choice, rate) == 0)
+      == (scaled_loss(choice, low) == 0 and rate.is_between(low, high))
+  }
+
+  least_between(choice, low, high, scaled_loss(choice, low), low.denominator)
 }
 
 proof fn none_is_allowed<C: Choice>(choice: C, turn: Rate, allowance: Int) {
