@@ -4,20 +4,16 @@ part of bestroute
 // It only keeps sums of costs, and no atlas or route.
 pub type Survey {
   range: Interval,
-  travelers: Amount = 0,
-  // What all the travelers' routes cost, and what the best ones do at each rate.
-  chosen: Cost = Cost {},
+  tally: Tally = Tally {},
+  // What the best routes of all the travelers cost at each rate.
   best: EnvelopeSum = EnvelopeSum(),
-  // The money and the time that count toward the limit. Neither of those costs is ever above it.
-  counted: Cost = Cost {},
 }
-  claim @chosen.line().is_within(@counted.line()) and @best.most().is_within(@counted.line())
-  claim if @travelers == 0 { @counted == Cost {} }
+  claim @best.most().is_within(@tally.counted.line())
   claim is_sound(self)
 
 // A survey with no trips, for sweeps of this range.
 pub fn Survey.new(range: Interval) -> Survey {
-  claim result.range == range and result.travelers == 0 and result.counted == Cost {}
+  claim result.range == range and result.tally.travelers == 0 and result.tally.counted == Cost {}
   claim every rate: Rate { scaled_loss(result, rate) == 0 }
 
   Survey { range }
@@ -34,8 +30,7 @@ pub fn Survey.add(edit self, atlas: Atlas, chosen: [Int], travelers: Int = 1) fa
   claim if fails { identical(self, old self) }
   claim if succeeds {
     @range == old @range
-      and @travelers == old @travelers + travelers
-      and @counted.line() == (old self).counted_with(atlas.trip(chosen), travelers)
+      and @tally.adds(old @tally, travelers, atlas.trip(chosen).counted(travelers))
   }
 
   // The loss grows by that of each traveler.
@@ -53,16 +48,13 @@ pub fn Survey.add(edit self, atlas: Atlas, chosen: [Int], travelers: Int = 1) fa
   if atlas.range() != @range { fail :different_range }
 
   winners = trip.winners()
-  count = within_limit(@travelers, travelers, 1)
-  money = within_limit(@counted.money, travelers, max(trip.cost.money, winners.most.money))
-  time = within_limit(@counted.time, travelers, max(trip.cost.time, winners.most.time))
+  counted = Cost {
+    money: max(trip.cost.money, winners.most.money),
+    time: max(trip.cost.time, winners.most.time),
+  }
 
-  proof room_for_all(self, trip, winners.most, travelers)
-  prove @counted_with(trip, travelers) == Cost { money, time }.line()
   proof stays_sound(self, trip, travelers)
-  @travelers = count
-  @counted = Cost { money, time }
-  @chosen = added(@chosen, times(trip.cost, travelers))
+  @tally = @tally.plus(Tally { travelers: 1, chosen: trip.cost, counted }, travelers)
   @best.add(winners.times(travelers))
   prove every rate: Rate {
     if @range.has(rate) {
@@ -81,8 +73,7 @@ pub fn Survey.pool(edit self, other: Survey) fails Problem {
   claim if fails { identical(self, old self) }
   claim if succeeds {
     @range == old @range
-      and @travelers == old @travelers + other.travelers
-      and @counted.line() == (old @counted).line().plus(other.counted.line())
+      and @tally.adds(old @tally, other.tally.travelers, other.tally.counted.line())
   }
 
   // The loss grows by the other's.
@@ -98,28 +89,25 @@ pub fn Survey.pool(edit self, other: Survey) fails Problem {
   claim if succeeds {
     every rate: Rate {
       if @range.has(rate) and not other.range.has(rate) {
-        other.chosen == Cost {} and scaled_loss(self, rate) == scaled_loss(old self, rate)
+        other.tally.chosen == Cost {} and scaled_loss(self, rate) == scaled_loss(old self, rate)
       }
     }
   }
 
   is_covered = other.range.has(@range.low) and other.range.has(@range.high)
-  if not is_covered and other.counted != Cost {} { fail :range_not_covered }
-  count = @travelers.checked_add(other.travelers) else fail :survey_too_large
-  counted = @counted.add(other.counted) catch _ { fail :survey_too_large }
+  if not is_covered and other.tally.counted != Cost {} { fail :range_not_covered }
 
-  proof is_sound_within(other, @range)
-  proof pool_is_sound(self, other)
-  @travelers = count
-  @counted = counted
-  @chosen = added(@chosen, other.chosen)
+  proof knows_range(other, @range)
+  proof stays_sound(self, other, 1)
+  @tally = @tally.plus(other.tally, 1)
   @best.add_all(other.best)
+  prove every rate: Rate { @best.line(rate) == (old self).best_with(other, 1, rate) }
 }
 
 // The range that it was made with. No trip or pooling changes that.
 pub fn Survey.range(self) -> Interval { @range }
 
-pub fn Survey.traveler_count(self) -> Int { @travelers }
+pub fn Survey.traveler_count(self) -> Int { @tally.travelers }
 
 // What all the travelers lose at a rate.
 pub fn Survey.loss_at(self, rate: Rate) -> Fraction fails Problem {
@@ -177,16 +165,47 @@ pub proof fn same_losses_same_answers(a: Survey, b: Survey, rate: Rate, allowanc
 Survey is Choice {
   fn range(self) -> Interval { @range }
 
-  fn chosen(self) -> Cost { @chosen }
+  fn chosen(self) -> Cost { @tally.chosen }
 
   fn best_at(self, rate: Rate) -> Cost { @best.at(rate) }
 
   spec fn best(self, rate: Rate) -> Line { @best.line(rate) }
 }
 
-// Adds an amount to a total for each traveler.
-fn within_limit(total: Amount, travelers: Positive, each: Amount) -> Amount fails Problem {
-  Amount.of(i128(travelers) * each + total) else fail :survey_too_large
+// The totals that a survey's limits apply to.
+type Tally {
+  travelers: Amount = 0,
+  // What the travelers' own routes cost.
+  chosen: Cost = Cost {},
+  // The money and the time that they count. Neither their routes nor the best ones cost more.
+  counted: Cost = Cost {},
+}
+  claim @chosen.line().is_within(@counted.line())
+  claim if @travelers == 0 { @counted == Cost {} }
+
+// This tally with another added so many times. It's refused if it would be over a limit.
+fn Tally.plus(self, other: Tally, count: Positive) -> Tally fails Problem {
+  spec travelers = other.travelers * count
+  spec counted = other.counted.line().times(count)
+
+  claim succeeds == @has_room(travelers, counted)
+  claim if succeeds {
+    result.adds(self, travelers, counted)
+      and result.chosen.line() == @chosen.line().plus(other.chosen.line().times(count))
+  }
+
+  Tally {
+    travelers: within_limit(@travelers, other.travelers, count),
+    counted: Cost {
+      money: within_limit(@counted.money, other.counted.money, count),
+      time: within_limit(@counted.time, other.counted.time, count),
+    },
+    chosen: added(@chosen, times(other.chosen, count)),
+  }
+}
+
+fn within_limit(total: Amount, each: Amount, count: Positive) -> Amount fails Problem {
+  Amount.of(i128(each) * count + total) else fail :survey_too_large
 }
 
 // The terms in which the claims above are written.
@@ -194,14 +213,7 @@ fn within_limit(total: Amount, travelers: Positive, each: Amount) -> Amount fail
 spec fn Survey.accepts(self, trip: Trip, travelers: Int) -> Bool {
   travelers >= 1
     and trip.atlas.range() == @range
-    and @travelers + travelers <= Int.max_value()
-    and @counted_with(trip, travelers).fits()
-}
-
-spec fn Survey.counted_with(self, trip: Trip, travelers: Int) -> Line {
-  most = trip.most_until(trip.atlas.history.last_stage())
-  each = Line { money: max(trip.cost.money, most.money), time: max(trip.cost.time, most.time) }
-  @counted.line().plus(each.times(travelers))
+    and @tally.has_room(travelers, trip.counted(travelers))
 }
 
 spec fn Survey.can_pool(self, other: Survey) -> Bool {
@@ -209,7 +221,22 @@ spec fn Survey.can_pool(self, other: Survey) -> Bool {
     if @range.has(rate) { other.range.has(rate) }
   }
 
-  (is_covered or other.counted == Cost {})
-    and @travelers + other.travelers <= Int.max_value()
-    and @counted.line().plus(other.counted.line()).fits()
+  (is_covered or other.tally.counted == Cost {})
+    and @tally.has_room(other.tally.travelers, other.tally.counted.line())
+}
+
+// The money and the time that so many travelers on this trip count toward the limits.
+spec fn Trip.counted(self, travelers: Int) -> Line {
+  most = @most_until(@atlas.history.last_stage())
+  Line { money: max(@cost.money, most.money), time: max(@cost.time, most.time) }.times(travelers)
+}
+
+spec fn Tally.has_room(self, travelers: Int, counted: Line) -> Bool {
+  @travelers + travelers <= Int.max_value() and @counted.line().plus(counted).fits()
+}
+
+// It has these travelers, and this money and time, on top of what it had before.
+spec fn Tally.adds(self, before: Tally, travelers: Int, counted: Line) -> Bool {
+  @travelers == before.travelers + travelers
+    and @counted.line() == before.counted.line().plus(counted)
 }

@@ -1,125 +1,74 @@
 part of bestroute
 
-proof fn room_for_all(survey: Survey, trip: Trip, most: Cost, travelers: Int) {
-  require travelers >= 0, most.line() == trip.most_until(trip.atlas.history.last_stage())
-
-  spec counted = survey.counted_with(trip, travelers)
-
-  claim survey.chosen.money + travelers * trip.cost.money <= counted.money
-  claim survey.chosen.time + travelers * trip.cost.time <= counted.time
-  claim survey.best.most().plus(most.line().times(travelers)).is_within(counted)
-}
-
-// Routes that are best for each of the trips are best for them all together.
-proof fn stays_sound(survey: Survey, trip: Trip, travelers: Int) {
-  require is_sound(trip), trip.atlas.range() == survey.range, travelers >= 0
-
+// Routes that are best for a survey, and for a trip or a second survey, are best for them together.
+proof fn stays_sound<C: Choice>(survey: Survey, other: C, count: Int) {
   spec range = survey.range
-  spec chosen = survey.chosen.line().plus(trip.cost.line().times(travelers))
+  spec chosen = survey.tally.chosen.line().plus(other.chosen().line().times(count))
+
+  require is_sound(other), knows_losses(other, range), count >= 0
 
   claim every rate: Rate {
     if range.has(rate) {
-      best = survey.best_with(trip, travelers, rate).at(rate)
+      best = survey.best_with(other, count, rate).at(rate)
       best <= chosen.at(rate)
-        and chosen.at(rate) - best
-          == scaled_loss(survey, rate) + travelers * scaled_loss(trip, rate)
+        and chosen.at(rate) - best == scaled_loss(survey, rate) + count * scaled_loss(other, rate)
     }
   } by {
-    totals_scale(survey.best.line(rate), Choice.best(trip, rate), travelers, rate)
-    totals_scale(survey.chosen.line(), trip.cost.line(), travelers, rate)
+    totals_scale(survey.best.line(rate), other.best(rate), count, rate)
+    totals_scale(survey.tally.chosen.line(), other.chosen().line(), count, rate)
   }
 
-  claim every other: Rate {
-    if range.has(other) {
+  claim every rival: Rate {
+    if range.has(rival) {
       every rate: Rate {
         if range.has(rate) {
-          survey.best_with(trip, travelers, rate).at(rate)
-            <= survey.best_with(trip, travelers, other).at(rate)
+          survey.best_with(other, count, rate).at(rate)
+            <= survey.best_with(other, count, rival).at(rate)
         }
       }
     }
   } by {
     prove every rate: Rate {
       if range.has(rate) {
-        survey.best_with(trip, travelers, rate).at(rate)
-          <= survey.best_with(trip, travelers, other).at(rate)
+        survey.best_with(other, count, rate).at(rate)
+          <= survey.best_with(other, count, rival).at(rate)
       }
     } by {
-      totals_scale(survey.best.line(rate), Choice.best(trip, rate), travelers, rate)
-      totals_scale(survey.best.line(other), Choice.best(trip, other), travelers, rate)
-      prove Choice.best(trip, rate).at(rate) <= Choice.best(trip, other).at(rate)
+      totals_scale(survey.best.line(rate), other.best(rate), count, rate)
+      totals_scale(survey.best.line(rival), other.best(rival), count, rate)
+      prove other.best(rate).at(rate) <= other.best(rival).at(rate)
     }
   }
 }
 
-spec fn Survey.best_with(self, trip: Trip, travelers: Int, rate: Rate) -> Line {
-  @best.line(rate).plus(Choice.best(trip, rate).times(travelers))
+spec fn Survey.best_with<C: Choice>(self, other: C, count: Int, rate: Rate) -> Line {
+  @best.line(rate).plus(other.best(rate).times(count))
 }
 
-// A survey's best routes are best in any part of its range. If it counts no money and no time, then
-// all its costs are 0, even outside its range.
-proof fn is_sound_within(survey: Survey, range: Interval) {
-  require survey.counted == Cost {}
-    or (survey.range.has(range.low) and survey.range.has(range.high))
+// Its own range covers this one, or else its chosen routes are the best at every rate.
+spec fn knows_losses<C: Choice>(choice: C, range: Interval) -> Bool {
+  (every rate: Rate {
+    if range.has(rate) { choice.range().has(rate) }
+  }) or every rate: Rate { choice.best(rate) == choice.chosen().line() }
+}
+
+// If a survey counts no money and no time, then all its costs are 0, even outside its range.
+proof fn knows_range(survey: Survey, range: Interval) {
+  spec is_free = survey.tally.counted == Cost {}
+
+  require is_free or (survey.range.has(range.low) and survey.range.has(range.high))
 
   claim every rate: Rate {
-    if range.has(rate) and not survey.range.has(rate) { survey.counted == Cost {} }
+    if range.has(rate) and not survey.range.has(rate) { is_free }
   }
 
   claim every rate: Rate {
-    if survey.counted == Cost {} { survey.best.line(rate) == survey.chosen.line() }
+    if is_free { survey.best.line(rate) == survey.tally.chosen.line() }
   } by {
-    prove survey.best.at(rate).line().is_within(survey.counted.line())
+    prove survey.best.at(rate).line().is_within(survey.tally.counted.line())
   }
 
-  claim survey.is_sound_in(range)
-}
-
-// Routes that are best for each of two surveys are best for both together.
-proof fn pool_is_sound(first: Survey, second: Survey) {
-  spec range = first.range
-  spec chosen = first.chosen.line().plus(second.chosen.line())
-
-  require second.is_sound_in(range)
-
-  claim every rate: Rate {
-    if range.has(rate) {
-      best = first.best_with_survey(second, rate).at(rate)
-      best <= chosen.at(rate)
-        and chosen.at(rate) - best == scaled_loss(first, rate) + scaled_loss(second, rate)
-    }
-  } by {
-    totals_add(first.best.line(rate), second.best.line(rate), rate)
-    prove if range.has(rate) {
-      scaled_loss(first, rate) >= 0 and scaled_loss(second, rate) >= 0
-    }
-  }
-
-  claim every other: Rate {
-    if range.has(other) {
-      every rate: Rate {
-        if range.has(rate) {
-          first.best_with_survey(second, rate).at(rate)
-            <= first.best_with_survey(second, other).at(rate)
-        }
-      }
-    }
-  }
-}
-
-// Like `is_sound`, but for another range than its own.
-spec fn Survey.is_sound_in(self, range: Interval) -> Bool {
-  every rate: Rate {
-    if range.has(rate) {
-      scaled_loss(self, rate) >= 0 and every other: Rate {
-        if range.has(other) { @best.line(rate).at(rate) <= @best.line(other).at(rate) }
-      }
-    }
-  }
-}
-
-spec fn Survey.best_with_survey(self, other: Survey, rate: Rate) -> Line {
-  @best.line(rate).plus(other.best.line(rate))
+  claim knows_losses(survey, range)
 }
 
 proof fn one_loss(survey: Survey, rate: Rate, a: Fraction, b: Fraction) {
