@@ -33,20 +33,20 @@ pub fn Envelope.push(edit self, from: Rate, cost: Cost) {
   @most = Cost { money: max(@most.money, cost.money), time: max(@most.time, cost.time) }
 }
 
-pub fn Envelope.times(self, count: Amount) -> Envelope {
+pub fn Envelope.times(take self, count: Amount) -> Envelope {
   proved require @most.line().times(count).fits()
 
   claim result.most.line().is_within(@most.line().times(count))
   claim every rate: Rate { result.line(rate) == @line(rate).times(count) }
 
-  var product = Envelope()
-  for step in @steps {
-    invariant product.most.line().is_within(@most.line().times(count))
-
-    product.push(step.from, times(step.cost, count))
+  spec before = @steps
+  var steps = take @steps
+  for edit step in steps { step.cost = times(step.cost, count) }
+  prove every rate: Rate { line_of(steps, rate) == line_of(before, rate).times(count) } by {
+    steps_scale(before, steps, count, rate)
   }
 
-  product
+  Envelope { steps, most: times(@most, count) }
 }
 
 fn Envelope.at(self, rate: Rate) -> Cost {

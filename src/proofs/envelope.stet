@@ -14,6 +14,19 @@ proof fn later_steps_wait(envelope: Envelope, first: Int, end: Int, rate: Rate) 
   if first < end { later_steps_wait(envelope, first, end - 1, rate) }
 }
 
+proof fn steps_scale(steps: [Step], scaled: [Step], count: Int, rate: Rate) {
+  require scaled.size == steps.size
+  require every at, step in steps {
+    scaled[at].from == step.from and scaled[at].cost.line() == step.cost.line().times(count)
+  }
+
+  claim line_of(scaled, rate) == line_of(steps, rate).times(count)
+
+  if steps.size > 0 {
+    steps_scale(steps[..steps.size - 1], scaled[..steps.size - 1], count, rate)
+  }
+}
+
 // Just so many steps start at or below a rate, and the last of those has this cost.
 spec fn Envelope.is_read_up_to(self, rate: Rate?, count: Int, cost: Cost) -> Bool {
   0 <= count <= @steps.size
