@@ -14,22 +14,18 @@ part trips, survey, lookup, terms
 part proofs/bestroute, proofs/lookup, proofs/trips, proofs/survey
 
 import ./problem
-import ./src/cost { added, same_totals_are_equal, times }
+import ./src/cost { added, times }
 import ./src/envelope { Envelope, EnvelopeSum }
-import ./src/history { History, Parent, are_at, rise_inside, stages_are_in_order, swaps_lead_to }
-import ./src/line { faster_gains, speed_has_a_price, totals_add, totals_scale }
+import ./src/history { History, are_at, rise_inside, swaps_lead_to }
+import ./src/line
 import ./src/loss {
   Choice, has_no_exact_answer, is_closest, is_loss, is_sound, is_turning_point, is_within,
-  lossless_between, never_undercuts, scaled_loss,
+  lossless_between, scaled_loss,
 }
-import ./src/network { Network, best_between, is_valid_graph, prepend }
-import ./src/rate as rates { order_is_transitive, same_rates_are_equal }
+import ./src/network { Network, is_valid_graph }
+import ./src/rate as rates
 import ./src/swap as swapping { after_swaps, are_in_turn, leave_best_trees, swaps_up_to }
 import ./src/sweep as sweeping
-import ./src/tree {
-  follows_edge, has_best_parents, has_best_route, no_route_beats, no_route_undercuts, route_is_real,
-  stays_best,
-}
 
 pub type Problem = problem.Problem
 pub type Amount = rates.Amount
@@ -206,13 +202,7 @@ pub fn Atlas.swaps(self) -> [Swap] {
 
   // No node is swapped unless it gets a faster route.
   claim every swap in result { @network.changes_winner(swap.node, swap.rate) } by {
-    prove every at, rate in @history.breakpoints {
-      if @history.trees[at + 1].is_faster_at(swap.node, @history.trees[at]) {
-        @network.changes_winner(swap.node, rate)
-      }
-    } by {
-      speeds_up_at(self, at, swap.node)
-    }
+    swap_speeds_up(self, swap)
   }
 
   proof swaps_lead_to(@history, @range().low)

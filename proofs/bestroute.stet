@@ -1,4 +1,17 @@
+// Lemmas for the calls in bestroute.stet.
 part of bestroute
+
+// Parts share their imports, so these are for all the files in this folder.
+import ../src/cost { same_totals_are_equal }
+import ../src/history { Parent, stages_are_in_order }
+import ../src/line { faster_gains, speed_has_a_price, totals_scale }
+import ../src/loss { never_undercuts }
+import ../src/network { best_between, prepend }
+import ../src/rate as rates { order_is_transitive, same_rates_are_equal }
+import ../src/tree {
+  follows_edge, has_best_parents, has_best_route, no_route_beats, no_route_undercuts, route_is_real,
+  stays_best,
+}
 
 proof fn best_in_stage(atlas: Atlas, stage: Int, rate: Rate) {
   spec history = atlas.history
@@ -65,6 +78,22 @@ proof fn speeds_up_at(atlas: Atlas, at: Int, node: Int) {
   has_best_route(history.trees[at + 1], atlas.network, rate, node)
   route_is_real(history.trees[at], atlas.network, node)
   route_is_real(history.trees[at + 1], atlas.network, node)
+}
+
+proof fn swap_speeds_up(atlas: Atlas, swap: Swap) {
+  spec history = atlas.history
+
+  require history.swaps.has(swap)
+
+  claim atlas.network.changes_winner(swap.node, swap.rate)
+
+  prove every at, rate in history.breakpoints {
+    if history.trees[at + 1].is_faster_at(swap.node, history.trees[at]) {
+      atlas.network.changes_winner(swap.node, rate)
+    }
+  } by {
+    speeds_up_at(atlas, at, swap.node)
+  }
 }
 
 proof fn breakpoint_is_real(atlas: Atlas, at: Int) {

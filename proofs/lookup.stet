@@ -1,3 +1,4 @@
+// Lemmas for lookup.stet.
 part of bestroute
 
 // No route leads to a node that a stage's tree doesn't have.

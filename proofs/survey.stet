@@ -1,3 +1,4 @@
+// Lemmas for survey.stet.
 part of bestroute
 
 // Routes that are best for a survey, and for a trip or a second survey, are best for them together.

@@ -1,3 +1,4 @@
+// Lemmas for trips.stet.
 part of bestroute
 
 // A trip's best cost is that of a real route, which no other route undercuts.
