@@ -205,7 +205,6 @@ pub fn Atlas.swaps(self) -> [Swap] {
     swap_speeds_up(self, swap)
   }
 
-  proof swaps_lead_to(@history, @range().low)
   prove @history.stage_at(@range().low) == 0
   @history.swaps
 }

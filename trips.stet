@@ -90,6 +90,8 @@ fn Trip.turning_point_by_stages(self, time: Int) -> Rate {
   var first: Size = 0, end = @atlas.history.last_stage() + 1
   while first < end {
     invariant first <= end <= @atlas.history.last_stage() + 1
+
+    // The stage before `first` is too slow, and the one at `end` isn't.
     invariant first == 0 or @line_in(first - 1).time > time
     invariant end > @atlas.history.last_stage() or @line_in(end).time <= time
 

@@ -11,8 +11,6 @@ pub proof fn is_multiple(n: Int, d: Int, times: Int) {
   require d > 0, n >= 0, n == times * d
 
   claim n % d == 0
-
-  division_is_unique(n, d, times, 0)
 }
 
 // Dividing two numbers by their greatest common divisor leaves them with no other.
@@ -29,16 +27,6 @@ pub proof fn gcd_cancels(a: Int, b: Int, gcd: Int) {
   }
 }
 
-proof fn difference_is_coprime(a: Int, b: Int) {
-  require is_coprime(a, b), a >= b
-
-  claim is_coprime(a - b, b)
-
-  prove every d in 2..=a { (a - b) % d != 0 or b % d != 0 } by {
-    if (a - b) % d == 0 and b % d == 0 { is_multiple(a, d, (a - b) / d + b / d) }
-  }
-}
-
 // Euclid's lemma, by his algorithm.
 proof fn divides_rest(a: Int, b: Int, c: Int, d: Int) {
   require is_coprime(a, b), c >= 0, d > 0, a * c % d == 0, b * c % d == 0
@@ -46,13 +34,7 @@ proof fn divides_rest(a: Int, b: Int, c: Int, d: Int) {
 
   claim c % d == 0
 
-  if a < b {
-    divides_rest(b, a, c, d)
-  } else if b > 0 {
-    difference_is_coprime(a, b)
-    is_multiple((a - b) * c, d, a * c / d - b * c / d)
-    divides_rest(a - b, b, c, d)
-  }
+  if a < b { divides_rest(b, a, c, d) } else if b > 0 { divides_rest(a - b, b, c, d) }
 }
 
 // A number has only one form in lowest terms.
@@ -62,11 +44,7 @@ pub proof fn lowest_terms_are_unique(a: Int, b: Int, c: Int, d: Int) {
   claim if a * d == c * b { a == c and b == d }
 
   if a * d == c * b {
-    is_multiple(a * d, b, c)
-    is_multiple(b * d, b, d)
     divides_rest(a, b, d, b)
-    is_multiple(c * b, d, a)
-    is_multiple(d * b, d, b)
     divides_rest(c, d, b, d)
   }
 }
@@ -97,8 +75,8 @@ pub proof fn remainder_cancels(a: Int, b: Int, gcd: Int) {
   // The number is a whole part plus its remainder, and the whole part has nothing more to cancel.
   total = a / b * (b / gcd) + a % b / gcd
   prove b == b / gcd * gcd and a % b == a % b / gcd * gcd
-  prove a == total * gcd
   division_is_unique(a, gcd, total, 0)
-  prove is_coprime(1, b / gcd)
+
+  // So what's left is a whole number plus a fraction in lowest terms.
   sum_is_coprime(a / b, a % b / gcd, 1, b / gcd, 1)
 }

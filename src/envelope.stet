@@ -72,7 +72,6 @@ fn Envelope.plus(self, other: Envelope) -> Envelope {
     // Both have been read as far as the sum's last step.
     invariant @is_read_up_to(sum.last_rate(), mine, my_cost)
     invariant other.is_read_up_to(sum.last_rate(), theirs, their_cost)
-    invariant sum.most.line().is_within(@most.line().plus(other.most.line()))
     invariant every rate: Rate {
       sum.line(rate) == line_of(@steps[..mine], rate).plus(line_of(other.steps[..theirs], rate))
     }
@@ -165,6 +164,7 @@ pub fn EnvelopeSum.at(self, rate: Rate) -> Cost {
 
   var total = Cost {}
   for at, part in @parts {
+    // It's the sum of the parts so far, which can't overflow.
     invariant total.line() == total_of(@parts[..at], rate)
     invariant total.line().is_within(most_of(@parts[..at]))
 

@@ -48,7 +48,6 @@ pub fn run(network: Network, range: Interval) -> History {
 
     proof best_until_due(tree, network, schedule, now, rate)
     proof room_shrinks(now, rate)
-    proof stays_right(history, network, now, rate)
     spec tree_before = tree
     spec schedule_before = schedule
     due = schedule.take_due(rate)

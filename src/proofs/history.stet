@@ -132,6 +132,7 @@ pub proof fn stages_are_in_order(history: History, rate: Rate, stage: Int) {
   if stage <= found {
     order_is_transitive(history.start(stage), history.start(found), rate)
   } else {
+    // The rate is below the start of the next stage, and so below that of any later one.
     order_is_transitive(history.start(found + 1), history.start(stage), rate)
   }
 }

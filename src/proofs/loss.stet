@@ -101,7 +101,6 @@ proof fn gap_grows(own: Line, best: Line, from: Rate, to: Rate, top: Int, bottom
   claim if before > 0 or (before == 0 and best.time != own.time and distance != 0) { after > 0 }
 
   growth = (own.time - best.time) * distance
-  prove growth >= 0 and (growth > 0 or best.time == own.time or distance == 0)
 
   // With the denominators cleared, the gap changes by its slope times the distance.
   prove after * from.denominator == before * to.denominator + growth * bottom

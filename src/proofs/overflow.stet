@@ -43,12 +43,6 @@ proof fn makes_no_cycle(before: Tree, after: Tree, network: Network, edge: Size,
   prove every each in before.route(link.from) {
     after.comes_before(network.start_of(each), link.to, rate)
   }
-
-  prove every node in 0..after.costs.size {
-    if after.has(node) and node != link.to { after.has_no_cycle_at(network, node, rate) }
-  } by {
-    prove before.has_no_cycle_at(network, node, rate)
-  }
 }
 
 proof fn leaves_room(tree: Tree, network: Network, rate: Rate) {

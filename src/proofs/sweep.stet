@@ -63,12 +63,6 @@ proof fn stays_in_time(before: Tree, after: Tree, link: Link, now: Rate, due: Ra
   faster_gains(after.line(link.to), before.line(link.to), now, due)
 }
 
-proof fn stays_right(history: History, network: Network, now: Rate, later: Rate) {
-  require history.is_right_so_far(network, now), now.is_at_most(later)
-
-  claim history.is_right_so_far(network, later)
-}
-
 proof fn is_breakpoint(before: Tree, after: Tree, network: Network, improved: [Size], rate: Rate) {
   require after.is_only_faster(before, rate), after.differs_only_at(before, improved)
   require every node in improved { after.is_better_at(node, before, rate) }

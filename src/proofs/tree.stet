@@ -49,8 +49,6 @@ proof fn keeps_catching_up(before: Tree, after: Tree, network: Network, edge: Si
       if other.from == link.to {
         prove after.line(other.from).beats(before.line(other.from), rate)
         prove after.line_by(other).beats(before.line_by(other), rate)
-      } else {
-        prove after.line(other.from) == before.line(other.from)
       }
     }
   }
@@ -134,7 +132,6 @@ proof fn route_is_simple(tree: Tree, network: Network, node: Int) {
   if tree.parents[node] is some(edge) {
     from = network.links[edge].from
     route_is_simple(tree, network, from)
-    distinct_push(tree.route(from), edge, each => each)
   }
 }
 
