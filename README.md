@@ -8,7 +8,12 @@ Each edge has two costs, called `money` and `time`, though they can stand for an
 At a rate, the edge costs `money + rate * time`. The package finds the best tree at the low end of
 your range, and swaps in one edge at a time as the rate rises.
 
-Add it to your project with `stet add DIR local/bestroute`, where DIR is this folder.
+## Finding the routes
+
+In your own project, run `stet add DIR local/bestroute`, where DIR is this folder. Then save this
+program as routes.stet, and run it with `stet run routes.stet`. It sweeps three roads over the rates
+from 0 to 2, and lists the routes that win at node 2. Each example here is a whole program, and is
+followed by what it prints.
 
 ```stet
 import local/bestroute { Edge, Interval, Rate }
@@ -30,6 +35,8 @@ fn main() {
 1/4 to 2: edges [1, 2]
 The toll pays at 1/4 to 2
 ```
+
+## Fitting a rate to the routes that people chose
 
 Real drivers misjudge, so often no rate explains their route. Its *loss* at a rate is what it costs
 there, less what the best route to the same place costs. You can ask where that's least, or within
@@ -62,27 +69,41 @@ They lose at most 6 at 1/5 to 11/20
 ```
 
 If you keep a survey for each district, `pool` fits one rate to several of them, with no need to
-sweep or add their trips again. Start from an empty survey, so that they all stay as they are:
+sweep or add their trips again. Start from an empty survey, so that they all stay as they are. A
+survey doesn't know its losses outside its range, so each district's range has to cover the
+region's. If their ranges differ, as they do here, give the region the rates that they share:
 
 ```stet
-var region = Survey(range)
-region.pool(north)
-region.pool(south)
-Console.print("Together they're closest at {region.closest_rates().rates}")
+import local/bestroute { Edge, Interval, Rate, Survey }
+
+fn main() {
+  edges = [
+    Edge { from: 0, to: 1, money: 2, time: 35 },
+    Edge { from: 0, to: 1, money: 7, time: 15 },
+    Edge { from: 1, to: 2, money: 1, time: 20 },
+    Edge { from: 1, to: 2, money: 6, time: 10 },
+  ]
+
+  var north = Survey(Interval(Rate(0), Rate(2)))
+  north.add(bestroute.sweep(node_count: 3, edges, source: 0, north.range()), [0])
+  var south = Survey(Interval(Rate(1), Rate(3)))
+  south.add(bestroute.sweep(node_count: 3, edges, source: 1, south.range()), [3], travelers: 2)
+
+  (a, b) = (north.range(), south.range())
+  low = if a.low.is_below(b.low) { b.low } else { a.low }
+  high = if a.high.is_below(b.high) { a.high } else { b.high }
+  var region = Survey(Interval(low, high))  // This is refused if they share none.
+  region.pool(north)
+  region.pool(south)
+  Console.print("They share {region.range()}, and are closest at {region.closest_rates().rates}")
+}
+```
+```text
+They share 1 to 2, and are closest at 1 to 1
 ```
 
-A survey doesn't know its losses outside its range, so each district's range has to cover the
-region's. If their ranges differ, give the region the rates that they share:
-
-```stet
-(a, b) = (north.range(), south.range())
-low = if a.low.is_below(b.low) { b.low } else { a.low }
-high = if a.high.is_below(b.high) { a.high } else { b.high }
-var region = Survey(Interval(low, high))  // This is refused if they share none.
-```
-
-demo/main.stet is a longer example, with named towns, hourly rates and a survey. Build it with
-`stet build demo/main.stet -o tmp/demo`.
+demo/main.stet is a longer example, with named towns, hourly rates and a survey. Run it from this
+folder with `stet run demo/main.stet`.
 
 ## The calls
 
@@ -106,16 +127,25 @@ demo/main.stet is a longer example, with named towns, hourly rates and a survey.
 | `atlas.swaps()`, `atlas.breakpoints()` | Each change to the tree, and the rates of those changes |
 | `route.cost.at(rate)` | The route's total, as an exact fraction |
 | `route.cost.add(other)` | The cost of two routes together. It's refused if a sum is over 2^63 - 1 |
+| `cost.is_cheaper(other, rate)` | Whether one cost's total at that rate is less than another's |
 | `a.is_below(b)` | Whether one loss or total is less than another, exactly. It works for two rates too |
+| `rate.to_float()`, `loss.to_float()` | An approximation of a rate, a loss or a total, for display |
 | `Rate(25, 2)`, `Rate.highest()` | The rate 25/2, and a rate that no breakpoint is above |
 | `Interval(low, high)` | The rates from `low` to `high`. It's refused if it runs backward |
+| `interval.has(rate)` | Whether the rate is in the interval, which includes both of its ends |
+
+## Rules and limits
 
 - Nodes are numbered from 0, and an edge's number is its index in your list. Edges are one-way.
   Loops, parallel edges and costs of 0 are fine.
 - Costs are whole numbers, so pick a small enough unit. All the edges' money has to add up to at
   most 2^63 - 1, and so does their time.
+- If you build or change a `Cost` yourself, a negative part panics in your own code. So check a
+  number from outside with `Amount.of(n)`, which is none if it's negative. No such check is needed
+  for an `Edge`, since `sweep` refuses a bad one.
 - A node takes up to 90 bytes even if it has no edges, so `sweep` refuses more than 10,000,000. For
-  a larger graph, pass it a higher `max_nodes`.
+  a larger graph, pass it a higher `max_nodes`. A graph that's too large for your machine still
+  stops the program, and so can a node count alone if you raise `max_nodes` that far.
 - A rate can't be negative, since an edge could then cost less than nothing.
 - Answers keep to the range that was swept, and asking about a rate outside it is refused. If only
   such a rate would explain a route, none does.
@@ -140,7 +170,7 @@ demo/main.stet is a longer example, with named towns, hourly rates and a survey.
   numbers. For Python, its arguments and results need types of its own, even for an `Edge` or a
   `Cost`. test/wrapper/ has an example.
 
-## Speed
+## Speed and memory
 
 A swap changes the route to its node, and to every node beyond it. The sweep then looks again at
 each edge that leaves any of those nodes, but it only stores the swap. Routes are put together when
@@ -178,94 +208,60 @@ test/city_pooling.stet pools 1,000 surveys of 20 trips each in 20 ms. Adding tho
 
 ## What's proved
 
-These hold for every graph and range.
+The package's main promises are proved, for every graph and range:
 
-**Routes**
-- A route from `routes_to` or `route_at` leads from the source to the destination, and its cost is
-  what its edges add up to. You're told that there's no route only if there is none.
-- No other route is cheaper, at the rate that you asked about or at any rate in the listed interval.
-- A destination's intervals run from one end of the range to the other, and each starts where the
-  one before it ends. The routes on both sides of a breakpoint cost exactly the same there.
-- Each winner takes more money and less time than the one before it. Its interval is more than a
-  single rate, unless the range is one.
-- `costs_to` gives exactly the intervals, money and time that `routes_to` does, in the same order.
-  It's empty, or refused, just when that is.
-- Of the cheapest routes at a rate, `route_at` gives a fastest one. At the top of a range that's
-  more than a single rate, it gives a slowest one.
-- `explain` gives all the rates in the range at which no route is cheaper than yours, and no others.
+1. **The listed route is the best one.** A route from `routes_to` or `route_at` leads from the
+   source to the destination, and costs what its edges add up to. No other is cheaper at any rate in
+   its interval, or at the rate that you asked about, so a fresh search would find the same cost.
+   You're only told that there's no route if there is none.
+2. **The intervals cover the whole range,** in order, and each starts where the one before it ends.
+3. **Breakpoints are exact fractions,** and the routes on both sides of one cost the same there.
+4. **The tree changes one edge at a time.** The `swaps` up to any rate turn the tree at the low end
+   into `tree_at` of that rate, and each of them leaves a best tree.
+5. **`explain` gives all the rates in the range at which no route is cheaper than yours,** and no
+   others.
 
-**The tree**
-- Following the edges of `tree_at` back from any node that can be reached gives a best route to it.
-  It's the route that `route_at` gives, and the one that `routes_to` lists for that rate, or the
-  later of the two at a breakpoint. The source has no edge, and nor has a node that can't be
-  reached.
-- `breakpoints` has, in rising order, just the rates strictly inside the range at which some node
-  has two best routes that take different times.
-- Starting from the tree at the low end, the `swaps` up to any rate give `tree_at` of that rate.
-  They come in order of rate, each is at a breakpoint, and each breakpoint has one.
-- A swap replaces the edge that its node has by then with another, and leaves a best tree. A node is
-  only swapped at a rate where its best route gets faster, and at most once there.
+These are proved too:
 
-**Losses and surveys**
-- A route's loss is exactly what it costs, less what the best route to the same place costs. No loss
-  is negative.
-- An empty survey loses 0, and a trip adds its loss, times its travelers, at every rate in the
-  range.
-- For a route or a survey, `closest_rates` gives all the rates in the range at which the loss is
-  least, and no others, along with that loss.
-- `rates_within` gives all the rates in the range at which the loss is at most the allowance, and no
-  others. Each end is an end of the range, or else loses exactly the allowance.
-- With an allowance of 0, a route gets just what `explain` gives.
-- `loss_at`, `closest_rates` and `rates_within` accept the same routes as `explain`. Beyond that,
-  they only refuse a rate outside the range, a negative allowance, or an answer with an end that no
-  `Rate` can hold exactly.
-- A survey accepts a trip just when `explain` accepts its route, it has at least one traveler, its
-  atlas has the survey's range, and the survey stays within its limits.
-- Toward those limits, a traveler counts their own route's money or the last winner's, whichever is
-  more. They count their own route's time or the first winner's, whichever is more.
-- Pooling adds the second survey's loss to the first's, at every rate in the first's range, and adds
-  its travelers and the money and time that they counted. The first keeps its range.
-- A pooling is accepted just when the first survey stays within its limits, and the second's range
-  covers the first's. Any range will do if the second counts no money and no time, as when it's
-  empty.
-- A refused trip or pooling changes nothing.
-- Two surveys with the same range and the same losses give the same `loss_at`, `closest_rates` and
-  `rates_within`. So if none is refused, the order of the trips and poolings changes none of those.
+- **Listings.** Each winner takes more money and less time than the one before it, and wins at more
+  than one rate unless the range is a single one. `costs_to` matches `routes_to` in all but the
+  edges. `tree_at`, `route_at` and `routes_to` agree on the route, and a tie goes to a fastest one,
+  or to a slowest at the top of a range that's more than a single rate.
+- **Breakpoints.** `breakpoints` has just the rates strictly inside the range at which some node has
+  two best routes that take different times. The swaps are at those rates, in order, and a node is
+  only swapped where its best route gets faster.
+- **Losses.** A route's loss is exactly its cost less the best route's, and is never negative. For a
+  route or a survey, `closest_rates` and `rates_within` give all the rates in the range that they
+  should, and no others. With an allowance of 0, a route gets just what `explain` gives.
+- **Surveys.** A trip or a pooling adds exactly its travelers' losses, and one that's refused
+  changes nothing. The answers depend only on the range and the losses, so if none is refused, the
+  order of the trips and poolings doesn't matter.
+- **Numbers.** `at`, `add`, `is_cheaper`, `is_below` and `has` are exact, and `==` is true of two
+  rates or totals just when they're the same number. No interval runs backward.
+- **Refusals.** A call is refused just when its input is bad, or breaks one of the rules and limits
+  above. What counts toward a survey's limits is partly just tested, as the next section says. Every
+  call ends, and none panics or overflows.
 
-**Numbers and limits**
-- `cost.at(rate)` is exactly `money + rate * time`, and `cost.add` is exact or else refused.
-- Rates and totals are in lowest terms, so `==` is true of two just when they're the same number.
-- One loss or total `is_below` another just when it's the smaller number. That's never refused.
-- No interval runs backward.
-- Every call ends, and none panics. In particular, the limit on costs keeps every sum from
-  overflowing.
-- `sweep`, `routes_to`, `route_at`, `explain`, `tree_at`, `Rate` and `Interval` refuse bad input,
-  and nothing else. That includes input over the limits above, and a chosen route whose money or
-  time adds up to more than 2^63 - 1, which can only happen if it repeats an edge.
+## What's only tested
 
-The proofs say nothing about time or memory. A graph that's too large for your machine still stops
-the program, and so can a node count alone if you raise `max_nodes` that far.
+The proofs say nothing about time or memory. Tests check these, and the other figures above were
+measured by hand, as was the rule that `costs_to` takes no longer than `routes_to`:
 
-These are only tested:
-- Which `Problem` a refusal gives, how values are printed, and `to_float`.
-- That a wrapper which passes on a `Problem` builds for each language, and that every reason reaches
-  Python with its numbers.
-- That a node isn't swapped to an edge whose route has the same money and time as its own. That can
-  still happen if its own edge costs no money and no time.
-- That three shapes of graph don't take quadratic time. Others do, as Speed says above.
-- That the first and last winners that count toward a survey's limits are those that `routes_to`
-  lists.
-- That `traveler_count` returns the number of travelers that the survey has counted, and `range` its
-  range.
-- That `costs_to` lists a road of 5,000 stretches in under 50 MB. That it takes no longer than
-  `routes_to` was only measured by hand.
-- That a survey's time doesn't grow with the square of its trips, even if it's asked after each.
-- That pooling takes no longer than adding the trips did.
-- That a survey whose routes cost nothing counts no money and no time, so that any range will do.
-- That pooling leaves the second survey alone, and that the two share nothing afterward. The
-  language sees to that too, since `pool` can only read it.
-- That `max_nodes` is 10,000,000 by default, and that so many nodes can be swept.
+- Three shapes of graph don't take quadratic time, though others do.
+- `costs_to` lists a road of 5,000 stretches in under 50 MB.
+- A survey's time doesn't grow with the square of its trips, even if it's asked after each, and
+  pooling takes no longer than adding the trips did.
+- `max_nodes` is 10,000,000 by default, and so many nodes can be swept.
 
-One thing is checked at run time, in your own code. If you build or change a `Cost` yourself, a
-negative part panics there. So check a number from outside with `Amount.of(n)`, which is none if
-it's negative. No such check is needed for an `Edge`, since `sweep` refuses a bad one.
+These are only tested too:
+
+- Each refusal gives the right `Problem`, values print as shown here, and `to_float` is close.
+- A wrapper that passes on a `Problem` builds for each language, and every reason reaches Python
+  with its numbers.
+- A node isn't swapped to an edge whose route has the same money and time as its own. That can still
+  happen if its own edge costs no money and no time.
+- The winners that count toward a survey's limits are those that `routes_to` lists. A survey whose
+  routes cost nothing counts no money and no time, so it can be pooled whatever its range.
+  `traveler_count` and `range` return the count and the range that a survey goes by.
+- Pooling leaves the second survey alone, and the two share nothing afterward. The language sees to
+  that too, since `pool` can only read it.

@@ -1,0 +1,27 @@
+#!/bin/sh
+# Each program in README.md prints the text that follows it there. They run in a project of their
+# own that adds the package, as a new user's would.
+set -eu
+
+root=$PWD
+work=$(mktemp -d)
+trap 'rm -rf "$work"' EXIT
+
+# The other scripts write in tmp/ as this one runs, so it adds a copy of just the sources.
+mkdir "$work/package" "$work/user"
+cp -R ./*.stet src proofs "$work/package"
+cd "$work/user"
+cp "$root/package.stet" .
+stet add ../package local/bestroute
+
+awk '
+  $0 == "```stet" { count += 1; file = "example_" count ".stet"; next }
+  $0 == "```text" { file = "example_" count ".txt"; next }
+  $0 == "```" { file = "" }
+  file != "" { print > file }
+' "$root/README.md"
+
+for program in example_*.stet; do
+  stet run "$program" > ../printed.txt
+  diff "${program%.stet}.txt" ../printed.txt
+done
