@@ -3,16 +3,7 @@
 # own that adds the package, as a new user's would.
 set -eu
 
-root=$PWD
-work=$(mktemp -d)
-trap 'rm -rf "$work"' EXIT
-
-# The other scripts write in tmp/ as this one runs, so it adds a copy of just the sources.
-mkdir "$work/package" "$work/user"
-cp -R ./*.stet src proofs "$work/package"
-cd "$work/user"
-cp "$root/package.stet" .
-stet add ../package local/bestroute
+. test/user_project.sh
 
 awk '
   $0 == "```stet" { count += 1; file = "example_" count ".stet"; next }

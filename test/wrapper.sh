@@ -3,16 +3,7 @@
 # own that adds the package, since a wrapper in this project may use types that a user's can't.
 set -eu
 
-root=$PWD
-work=$(mktemp -d)
-trap 'rm -rf "$work"' EXIT
-
-# The other scripts write in tmp/ as this one runs, so it adds a copy of just the sources.
-mkdir "$work/package" "$work/user"
-cp -R ./*.stet src proofs "$work/package"
-cd "$work/user"
-cp "$root/package.stet" .
-stet add ../package local/bestroute
+. test/user_project.sh
 cp "$root/test/wrapper/tolls.stet.in" tolls.stet
 
 for language in python rust go swift kotlin c js wasm; do
